@@ -1,0 +1,26 @@
+# Notes
+
+## Open questions about the spec
+- **How does largest remainder meet minimums and caps?** There's no one standard way. Here every
+  branch's quota is its members times one common rate, raised to its minimum or lowered to its cap,
+  and the rate is the one at which the quotas add up to the council's size. Those quotas are then
+  rounded in the usual way.
+- **Is a minimum a floor, or a bonus on top of a branch's share?** Here it's a floor.
+- **What if Adams and Huntington-Hill can't give every branch its first place?** Both divide by zero
+  for a first place, so it comes before anyone's second. If there are too few to go round, the
+  larger branches get them, and only branches of equal size tie.
+- **Does a tie refuse the allocation?** Here it doesn't. The other places are awarded, the tied ones
+  are shown as open, and the command exits with 0.
+
+## Rules that must always hold
+1. Every allocation adds up to the council's size, however its tie is settled.
+2. No branch gets less than its minimum or more than its cap.
+3. A council is refused only when no allocation could fit it, and the refusal says why.
+4. No branch is given a place while another has a better claim to it under that method.
+5. An exact tie is reported, and the order of the file never changes who gets what.
+6. A branch that's told it is N members from gaining or losing a place does so at N, and no sooner.
+7. Every branch that would lose out in a council one place larger is named.
+
+## Other rules
+- A branch with no members gets its minimum and no more, even if that leaves the council unfilled
+  and so refused.
