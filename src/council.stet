@@ -1,0 +1,68 @@
+// A council and its branches. Only a council whose places can all be shared out can be built.
+
+pub type Count = Int where it >= 0
+
+pub data Branch { name: Text, members: Count, minimum: Count = 0, cap: Count? = none }
+
+// The most places that the branch may hold. Without members, it has no claim beyond its minimum.
+pub fn Branch.ceiling(self) -> Count {
+  if @members == 0 { @minimum } else { @cap else Int.max_value() }
+}
+
+pub fn Branch.has_minimum_above_cap(self) -> Bool { @cap is some(cap) and @minimum > cap }
+
+pub type Council { pub readonly size: Count, pub readonly branches: List<Branch> }
+  claim every branch in @branches { not branch.has_minimum_above_cap() }
+  claim @branches.sum(branch => branch.minimum) <= @size
+  claim @size <= @branches.sum(branch => branch.ceiling())
+  claim @branches.sum(branch => branch.members) <= Int.max_value()
+
+pub type Refusal =
+  | minimum_above_cap(name: Text)
+  | minimums_exceed_size(minimums: i128, size: Count)
+  | ceilings_below_size(ceilings: i128, size: Count)
+  | too_many_members
+
+pub fn Refusal.reason(self) -> Text {
+  match self {
+    :minimum_above_cap(name) => "{name} has a minimum above its cap"
+    :minimums_exceed_size(minimums, size) =>
+      "the minimums add up to {minimums}, but the council's size is only {size}"
+    :ceilings_below_size(ceilings, size) =>
+      "the council's size is {size}, but the branches can hold only {ceilings}"
+        + " (none goes above its cap, or above its minimum if it has no members)"
+    :too_many_members => "the memberships add up to more than {Int.max_value().with_commas()}"
+  }
+}
+
+// Whether giving each branch these places would fill the council within everyone's limits.
+pub spec fn fills(size: Int, branches: [Branch], places: [Int]) -> Bool {
+  places.size == branches.size and places.sum() == size and every i, branch in branches {
+    branch.minimum <= places[i]
+      and (if branch.cap is some(cap) { places[i] <= cap })
+      and (if branch.members == 0 { places[i] == branch.minimum })
+  }
+}
+
+pub fn Council.new(size: Count, take branches: List<Branch>) -> Council {
+  claim if succeeds { result.size == size and result.branches == old branches }
+
+  // Nobody is turned away who could have had an allocation, if their members can be counted.
+  claim if fails and (old branches).sum(branch => branch.members) <= Int.max_value() {
+    every places: List<Int> { not fills(size, old branches, places) }
+  }
+
+  if branches.first_where(branch => branch.has_minimum_above_cap()) is some(branch) {
+    fail Refusal.minimum_above_cap(branch.name)
+  }
+
+  minimums = branches.sum(branch => i128(branch.minimum))
+  if minimums > size { fail Refusal.minimums_exceed_size(minimums, size) }
+  ceilings = branches.sum(branch => i128(branch.ceiling()))
+  if ceilings < size { fail Refusal.ceilings_below_size(ceilings, size) }
+  if branches.sum(branch => i128(branch.members)) > Int.max_value() {
+    fail Refusal.too_many_members
+  }
+
+  Council { size, branches }
+}
