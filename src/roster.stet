@@ -1,0 +1,98 @@
+// Reads the secretary's list of branches, which is CSV with a header row.
+import csv
+import unicode
+import ./council { Branch, Count }
+
+type Column = branch | members | minimum | cap
+
+pub type Mistake =
+  | not_csv(csv.ErrorKind)
+  | unknown_column(Text)
+  | missing_column(Text)
+  | no_branches
+  | blank_name
+  | unprintable_name
+  | repeated_name(Text)
+  | not_a_count(column: Text, cell: Text)
+
+pub data RosterError { line: Int, mistake: Mistake }
+
+pub fn RosterError.reason(self) -> Text {
+  detail = match @mistake {
+    :not_csv(kind) => "{kind.message()}"
+    :unknown_column(name) => "the column \"{name}\" isn't branch, members, minimum or cap"
+    :missing_column(name) => "there's no column named {name}"
+    :no_branches => "no branches follow the header"
+    :blank_name => "the branch has no name"
+    :unprintable_name => "the branch's name has a control character in it"
+    :repeated_name(name) => "{name} is listed twice"
+    :not_a_count(column, cell) =>
+      "{column} has to be a whole number from 0 to {Int.max_value()}, not \"{cell}\""
+  }
+
+  "line {@line}: {detail}"
+}
+
+pub fn read(text: Str) -> List<Branch> {
+  read_rows(text) catch csv.ParseError(e) {
+    fail RosterError { line: e.line, mistake: :not_csv(e.kind) }
+  }
+}
+
+fn read_rows(text: Str) -> List<Branch> {
+  var rows = csv.named_reader(text, csv.guess_separator(text))
+  rows.rename_columns(name => name.trim().lower_ascii())
+  check_header(rows)
+
+  var branches = List<Branch>(), names = Set<Text>()
+  while rows.next() {
+    // Spreadsheets export an empty row as bare separators.
+    if rows.row.all(cell => cell.is_blank()) { continue }
+
+    branch = read_branch(rows)
+    if not names.add(unicode.name_key(branch.name)) {
+      fail error_at(rows, :repeated_name(branch.name))
+    }
+
+    branches.push(branch)
+  }
+
+  if branches.is_empty() { fail RosterError { line: 1, mistake: :no_branches } }
+  branches
+}
+
+fn check_header(rows: csv.Reader) {
+  // Skipping a column such as "max" would silently drop the limits in it.
+  if rows.names.first_where(name => Column.from_name(name) is none) is some(name) {
+    fail error_at(rows, :unknown_column(name))
+  }
+
+  for column in [Column.branch, Column.members] {
+    if not rows.names.has(column.name) { fail error_at(rows, :missing_column(column.name)) }
+  }
+}
+
+fn read_branch(rows: csv.Reader) -> Branch {
+  name = cell_in(rows, :branch)
+  if name.is_empty() { fail error_at(rows, :blank_name) }
+  if name.chars.any(char => char.is_unsafe_to_print()) { fail error_at(rows, :unprintable_name) }
+
+  Branch {
+    name,
+    members: count_in(rows, :members),
+    minimum: if cell_in(rows, :minimum).is_empty() { 0 } else { count_in(rows, :minimum) },
+    cap: if cell_in(rows, :cap).is_empty() { none } else { count_in(rows, :cap) },
+  }
+}
+
+// A column that the file leaves out reads as blank.
+fn cell_in(rows: csv.Reader, column: Column) -> Text { unicode.trim(rows.get(column.name) else "") }
+
+fn count_in(rows: csv.Reader, column: Column) -> Count {
+  cell = cell_in(rows, column)
+  cell.parse_digits(10) else fail error_at(rows, :not_a_count(column.name, cell))
+}
+
+fn error_at(rows: csv.Reader, take mistake: Mistake) -> RosterError {
+  RosterError { line: rows.line, mistake }
+}
