@@ -1,0 +1,1 @@
+# methods.py uses only Python's standard library.

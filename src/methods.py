@@ -1,0 +1,106 @@
+"""The methods of apportionment, in exact fractions. This answers the port in methods.stet.
+
+Each method gives a branch a *turn* for its next place, and places are awarded earliest turn first.
+"""
+from bisect import bisect_left
+from fractions import Fraction
+from heapq import heapify, heappop, heappush
+from math import floor
+
+from stet import Method, Share
+
+# A divisor method awards each place to the highest membership / divisor, which is the lowest
+# divisor / membership. Huntington-Hill's divisor is a square root, so its turns are squared.
+DIVISOR_TURNS = {
+    Method.dhondt: lambda members, held: Fraction(held + 1, members),
+    Method.sainte_lague: lambda members, held: Fraction(2 * held + 1, members),
+    Method.huntington_hill: lambda members, held: Fraction(held * (held + 1), members**2),
+    Method.adams: lambda members, held: Fraction(held, members),
+}
+
+
+def apportion(method, size, branches):
+    if method == Method.largest_remainder:
+        return by_largest_remainder(size, branches)
+    return by_divisors(DIVISOR_TURNS[method], size, branches)
+
+
+def by_largest_remainder(size, branches):
+    exact = quotas(size, branches)
+    return award(size, branches, [floor(quota) for quota in exact], lambda at, held: held - exact[at])
+
+
+def by_divisors(divisor_turn, size, branches):
+    def turn(at, held):
+        members = branches[at].members
+        # A divisor of 0 comes before all the others, and then the larger branch goes first.
+        return divisor_turn(members, held) or Fraction(-members)
+
+    return award(size, branches, head_start(size, branches), turn)
+
+
+def head_start(size, branches):
+    """Returns places that every divisor method awards outright, leaving at most two per branch.
+
+    A divisor method rounds each quota up or down. Rounding them all up in a council that's smaller
+    by a place per branch can't overfill this one, so those quotas rounded down are safe.
+    """
+    smaller = max(size - len(branches), sum(branch.minimum for branch in branches))
+    return [floor(quota) for quota in quotas(smaller, branches)]
+
+
+def ceiling(branch, size):
+    if branch.members == 0:
+        return branch.minimum
+    return size if branch.cap is None else branch.cap
+
+
+def quotas(size, branches):
+    """Returns members * rate for each branch, within its limits, at a rate that fills the council."""
+
+    def quotas_at(rate):
+        return [min(max(branch.members * rate, branch.minimum), ceiling(branch, size)) for branch in branches]
+
+    def total_at(rate):
+        return sum(quotas_at(rate))
+
+    # The total rises in a straight line between the rates at which some branch meets a limit.
+    corners = {Fraction(0)}
+    for branch in branches:
+        if branch.members > 0:
+            corners.update(Fraction(limit, branch.members) for limit in (branch.minimum, ceiling(branch, size)))
+    corners = sorted(corners)
+
+    at = bisect_left(corners, size, key=total_at)
+    if at == 0:
+        return quotas_at(corners[0])
+    low, high = corners[at - 1], corners[at]
+    return quotas_at(low + (high - low) * (size - total_at(low)) / (total_at(high) - total_at(low)))
+
+
+def award(size, branches, start, turn):
+    """Awards what's left after `start`. Branches with equal turns win together, or else they tie."""
+    held = list(start)
+    left = size - sum(held)
+    tied = set()
+
+    def has_room(at):
+        return held[at] < ceiling(branches[at], size)
+
+    waiting = [(turn(at, held[at]), at) for at in range(len(branches)) if has_room(at)]
+    heapify(waiting)
+    while left > 0:
+        earliest, level = waiting[0][0], []
+        while waiting and waiting[0][0] == earliest:
+            level.append(heappop(waiting)[1])
+        if len(level) > left:
+            tied = set(level)
+            break
+
+        left -= len(level)
+        for at in level:
+            held[at] += 1
+            if has_room(at):
+                heappush(waiting, (turn(at, held[at]), at))
+
+    return [Share(places, at in tied) for at, places in enumerate(held)]
