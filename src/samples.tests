@@ -7,3 +7,48 @@ pub fn unlimited(memberships: [Count]) -> List<Branch> {
 }
 
 fn name_for(at: Int) -> Text { "{Char(u8('A' + at))}" }
+
+// The numbers are small, so that ties are common and limits often matter.
+type Members = Int where 0 <= it <= 12
+type Places = Int where 0 <= it <= 3
+type Spare = Int where 0 <= it <= 9
+pub data SmallBranch { members: Members, minimum: Places?, room: Places? }
+pub data SmallCouncil { first: SmallBranch, others: [SmallBranch?; 4], spare_places: Spare }
+
+pub fn SmallCouncil.build(self) -> Council {
+  var branches = List<Branch>()
+  for at, small in [@first] + @others.filter_map(other => other) {
+    minimum = small.minimum else 0
+    cap = small.room.map(room => minimum + room)
+    branches.push(Branch { name: name_for(at), members: small.members, minimum, cap })
+  }
+
+  fit(branches, @spare_places)
+}
+
+// Any of these may be huge, as long as the totals fit.
+type Huge = Int where 0 <= it <= Int.max_value() / 8
+pub data LargeBranch { members: Huge, minimum: Huge, room: Huge? }
+pub data LargeCouncil { branches: [LargeBranch; 4], spare_places: Count }
+
+pub fn LargeCouncil.build(self) -> Council {
+  var branches = List<Branch>()
+  for at, large in @branches {
+    cap = large.room.map(room => large.minimum + room)
+    branches.push(Branch {
+      name: name_for(at),
+      members: large.members,
+      minimum: large.minimum,
+      cap,
+    })
+  }
+
+  fit(branches, @spare_places)
+}
+
+// A council with that many places beyond the minimums, or as many as the branches can hold.
+fn fit(branches: [Branch], spare_places: Count) -> Council {
+  wanted = branches.sum(branch => i128(branch.minimum)) + spare_places
+  room = branches.sum(branch => i128(branch.ceiling()))
+  Council(Int(min(min(wanted, room), Int.max_value())), branches)
+}
