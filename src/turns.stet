@@ -1,0 +1,90 @@
+// The order in which a method awards places. A branch has a turn for each place that it could win,
+// and the earliest turns win.
+import big
+import ./council { Branch, Count }
+import ./methods { Method }
+import ./quotas { Rate, exact_quota }
+
+// A branch that holds some places, asking for one more.
+pub spec data Bid { branch: Branch, held: Int }
+
+// Whether `a` has a strictly better claim than `b`, in the textbook's terms with the fractions
+// multiplied out. `rate` gives the quotas, which only largest remainder uses.
+pub spec fn outranks(method: Method, rate: Rate, a: Bid, b: Bid) -> Bool {
+  (a_members, b_members) = (a.branch.members, b.branch.members)
+  if method is :huntington_hill | :adams and a.held == 0 {
+    return b.held > 0 or a_members > b_members
+  }
+
+  match method {
+    // quota - held
+    :largest_remainder => exact_quota(a.branch, rate) - a.held * rate.members
+      > exact_quota(b.branch, rate) - b.held * rate.members
+    // members / (held + 1)
+    :dhondt => a_members * (b.held + 1) > b_members * (a.held + 1)
+    // members / (2 held + 1)
+    :sainte_lague => a_members * (2 * b.held + 1) > b_members * (2 * a.held + 1)
+    // members / sqrt(held (held + 1))
+    :huntington_hill => (a_members * a_members) * (b.held * (b.held + 1))
+      > (b_members * b_members) * (a.held * (a.held + 1))
+    // members / held
+    :adams => a_members * b.held > b_members * a.held
+  }
+}
+
+pub data Turn { numerator: i128, denominator: i128 } where denominator > 0
+
+pub spec fn is_earlier(a: Turn, b: Turn) -> Bool {
+  a.numerator * b.denominator < b.numerator * a.denominator
+}
+
+// Returns -1, 0 or 1, as this turn comes before, with or after the other.
+pub fn Turn.compare(self, other: Turn) -> Int {
+  claim (result < 0) == is_earlier(self, other)
+  claim (result > 0) == is_earlier(other, self)
+
+  product(@numerator, other.denominator).compare(product(other.numerator, @denominator))
+}
+
+fn product(a: i128, b: i128) -> big.Integer {
+  claim result.value() == a * b
+
+  big.Integer.from_i128(a).mul(big.Integer.from_i128(b))
+}
+
+// The branch's turn for another place, once it holds `held`.
+pub fn Turn.of(method: Method, rate: Rate, branch: Branch, held: Count) -> Turn {
+  require branch.members > 0
+
+  members = i128(branch.members)
+  places = i128(held)
+  match method {
+    :largest_remainder => Turn { numerator: rate.scaled(held) - rate.quota(branch), denominator: 1 }
+    :dhondt => Turn { numerator: places + 1, denominator: members }
+    :sainte_lague => Turn { numerator: 2 * places + 1, denominator: members }
+    // A first place comes before all the others, and then the larger branch goes first.
+    :huntington_hill | :adams if held == 0 => Turn { numerator: -members, denominator: 1 }
+    :huntington_hill => Turn { numerator: places * (places + 1), denominator: members * members }
+    :adams => Turn { numerator: places, denominator: members }
+  }
+}
+
+pub proof fn better_claims_go_first(
+  method: Method,
+  rate: Rate,
+  a: Branch,
+  a_held: Count,
+  b: Branch,
+  b_held: Count,
+) {
+  require a.members > 0 and b.members > 0
+
+  claim is_earlier(Turn.of(method, rate, a, a_held), Turn.of(method, rate, b, b_held))
+    == outranks(method, rate, Bid { branch: a, held: a_held }, Bid { branch: b, held: b_held })
+}
+
+pub proof fn turns_are_ordered(a: Turn, b: Turn, c: Turn) {
+  claim if is_earlier(a, b) and not is_earlier(c, b) { is_earlier(a, c) }
+  claim if not is_earlier(b, a) and is_earlier(b, c) { is_earlier(a, c) }
+  claim if not is_earlier(b, a) and not is_earlier(c, b) { not is_earlier(c, a) }
+}
