@@ -1,4 +1,4 @@
-import ./samples { unlimited }
+import ./samples { LargeCouncil, unlimited }
 
 fn won(places: Count) -> Share { Share { places } }
 fn tied(places: Count) -> Share { Share { places, is_tied: true } }
@@ -40,4 +40,27 @@ test "an answer that breaks a limit, or could by winning a tie, is refused" {
   expect not accepts(council, :dhondt, [won(3), won(2), won(1)])
   expect not accepts(council, :dhondt, [won(2), won(4), won(0)])
   expect not accepts(council, :dhondt, [tied(2), tied(2), won(1)])
+}
+
+test "a tie that's settled, hidden from a branch or made up is refused" {
+  method = each(Method.all)
+  equal = Council(4, unlimited([10, 10, 10]))
+  expect accepts(equal, method, [tied(1), tied(1), tied(1)])
+  expect not accepts(equal, method, [won(2), won(1), won(1)])
+  expect not accepts(equal, method, [tied(1), tied(1), won(1)])
+
+  close = Council(3, unlimited([1000, 1001]))
+  expect accepts(close, method, [won(1), won(2)])
+  expect not accepts(close, method, [tied(1), tied(1)])
+}
+
+test "one method's answer is refused as another's" {
+  council = Council(8, unlimited([100, 80, 30, 20]))
+  expect accepts(council, :dhondt, [won(4), won(3), won(1), won(0)])
+  expect not accepts(council, :sainte_lague, [won(4), won(3), won(1), won(0)])
+}
+
+test "Python's answers pass the check at any size" (large: LargeCouncil) {
+  council = large.build()
+  for method in Method.all { _ = Allocation.of(council, method) }
 }

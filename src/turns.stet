@@ -88,3 +88,10 @@ pub proof fn turns_are_ordered(a: Turn, b: Turn, c: Turn) {
   claim if not is_earlier(b, a) and is_earlier(b, c) { is_earlier(a, c) }
   claim if not is_earlier(b, a) and not is_earlier(c, b) { not is_earlier(c, a) }
 }
+
+pub proof fn smaller_never_outranks(method: Method, rate: Rate, small: Bid, large: Bid) {
+  require small.branch.minimum == large.branch.minimum and small.branch.cap == large.branch.cap
+  require 0 < small.branch.members <= large.branch.members
+
+  claim if small.held >= large.held >= 0 { not outranks(method, rate, small, large) }
+}
