@@ -1,0 +1,47 @@
+import ./council { Branch }
+import ./samples { unlimited }
+
+// The section of the report whose heading starts like this.
+fn section_of(council: Council, heading: Str) -> Text {
+  for part in write(council).split_text("\n\n") {
+    if part.starts_with(heading) { return part.trim_end() }
+  }
+
+  panic("there's no such section")
+}
+
+test "the allocations are side by side" {
+  council = Council(10, [
+    Branch { name: "Centre", members: 8_800, cap: 9 },
+    Branch { name: "Île", members: 1_200, minimum: 1 },
+  ])
+  expect section_of(council, "Places") == """
+    Places in a council of 10
+    Branch  Members  Minimum  Cap  Largest remainder  D'Hondt  Sainte-Laguë  Huntington-Hill  Adams
+    Centre    8,800             9                  9        9             9                9      8
+    Île       1,200        1                       1        1             1                1      2
+    Total    10,000                               10       10            10               10     10
+    """
+  expect section_of(council, "Exact ties").ends_with("\n  There are none.")
+}
+
+test "a tie is shown in the table and named below it" {
+  council = Council(3, unlimited([3, 1, 1, 1]))
+  expect section_of(council, "Places") == """
+    Places in a council of 3
+    Branch  Members  Minimum  Cap  Largest remainder     D'Hondt  Sainte-Laguë  Huntington-Hill       Adams
+    A             3                           1 or 2      2 or 3        1 or 2                1           1
+    B             1                           0 or 1      0 or 1        0 or 1           0 or 1      0 or 1
+    C             1                           0 or 1      0 or 1        0 or 1           0 or 1      0 or 1
+    D             1                           0 or 1      0 or 1        0 or 1           0 or 1      0 or 1
+    Total         6                       1 + 2 tied  2 + 1 tied    1 + 2 tied       1 + 2 tied  1 + 2 tied
+    """
+  expect section_of(council, "Exact ties") == """
+    Exact ties, which the association has to settle
+      Largest remainder: A, B, C and D are tied for 2 places.
+      D'Hondt: A, B, C and D are tied for 1 place.
+      Sainte-Laguë: A, B, C and D are tied for 2 places.
+      Huntington-Hill: B, C and D are tied for 2 places.
+      Adams: B, C and D are tied for 2 places.
+    """
+}
