@@ -1,0 +1,81 @@
+// A slow, plain version of the methods, for small councils. It shares no code with the program. It
+// awards one place at a time, and follows every way of settling each tie.
+import ./allocation { Allocation }
+import ./council { Branch }
+import ./methods { Method, Share }
+import ./samples { SmallCouncil }
+
+test "every method agrees with the plain version" (small: SmallCouncil) {
+  council = small.build()
+  for method in Method.all {
+    expect Allocation.of(council, method).shares == shares(method, council.size, council.branches)
+  }
+}
+
+pub fn shares(method: Method, size: Int, branches: [Branch]) -> List<Share> {
+  outcomes = possible_outcomes(method, size, branches)
+  List.filled_by(branches.size, at => {
+    places = outcomes.map(outcome => outcome[at])
+    fewest = places.min() else panic("there's an outcome")
+    Share { places: fewest, is_tied: places.any(count => count > fewest) }
+  })
+}
+
+fn possible_outcomes(method: Method, size: Int, branches: [Branch]) -> List<List<Int>> {
+  quotas = exact_quotas(size, branches)
+  var outcomes: List<List<Int>> = [branches.map(branch => Int(branch.minimum))]
+  for _ in branches.sum(branch => branch.minimum)..size {
+    var next = Set<List<Int>>()
+    for held in outcomes {
+      priorities =
+        List.filled_by(held.size, at => priority(method, branches[at], quotas[at], held[at]))
+      open = List.filled_by(held.size, at => at).filter(at => held[at] < most(branches[at], size))
+      for at in open {
+        if open.any(other => is_above(priorities[other], priorities[at])) { continue }
+        var awarded = copy held
+        awarded[at] += 1
+        next.add(awarded)
+      }
+    }
+
+    outcomes = next.keys()
+  }
+
+  outcomes
+}
+
+data Fraction { top: Int, bottom: Int }
+
+fn is_above(a: Fraction, b: Fraction) -> Bool { a.top * b.bottom > b.top * a.bottom }
+
+fn priority(method: Method, branch: Branch, quota: Fraction, held: Int) -> Fraction {
+  members = branch.members
+  match method {
+    :largest_remainder => Fraction { top: quota.top - held * quota.bottom, bottom: quota.bottom }
+    :dhondt => Fraction { top: members, bottom: held + 1 }
+    :sainte_lague => Fraction { top: 2 * members, bottom: 2 * held + 1 }
+    // A tiny divisor stands in for 0.
+    :huntington_hill | :adams if held == 0 => Fraction { top: members * 1_000_000, bottom: 1 }
+    :huntington_hill => Fraction { top: members * members, bottom: held * (held + 1) }
+    :adams => Fraction { top: members, bottom: held }
+  }
+}
+
+fn most(branch: Branch, size: Int) -> Int {
+  if branch.members == 0 { branch.minimum } else { branch.cap else size }
+}
+
+// Tries every rate of places to members, until the quotas add up.
+fn exact_quotas(size: Int, branches: [Branch]) -> List<Fraction> {
+  for bottom in 1..=1 + branches.sum(branch => branch.members) {
+    for places in 0..=size {
+      tops = branches.map(branch => {
+        (branch.members * places).clamp(branch.minimum * bottom, most(branch, size) * bottom)
+      })
+
+      if tops.sum() == size * bottom { return tops.map(top => Fraction { top, bottom }) }
+    }
+  }
+
+  panic("some rate fits")
+}
