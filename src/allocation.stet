@@ -10,7 +10,7 @@ pub type Allocation {
   pub readonly council: Council,
   pub readonly shares: List<Share>,  // one for each of the council's branches
   pub readonly open_places: Count,   // what the tied branches are tied for, at most one each
-  rate: Rate,
+  pub readonly rate: Rate,           // gives the quotas
 }
   claim @shares.size == @council.branches.size and quotas_add_up(@council, @rate)
 

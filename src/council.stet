@@ -66,3 +66,12 @@ pub fn Council.new(size: Count, take branches: List<Branch>) -> Council {
 
   Council { size, branches }
 }
+
+pub fn Council.members(self) -> Count { @branches.sum(branch => branch.members) }
+
+// The council with one branch's membership changed, or none if it would then be refused.
+pub fn Council.with_members(self, at: Size, members: Count) -> Council? {
+  var branches = @branches
+  branches[at].members = members
+  Council(@size, branches) catch _ { none }
+}

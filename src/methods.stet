@@ -12,6 +12,11 @@ pub table Method    | title: Str {
 // The places that a branch has won outright, and whether it's in an exact tie for one more.
 pub data Share { places: Count, is_tied: Bool = false }
 
+// The branch's places if it wins its tie.
+pub fn Share.most(self) -> Count {
+  if @is_tied { @places + 1 } else { @places }
+}
+
 pub port Methods {
   // Returns a share for each branch. The size and the branches have to be a Council's.
   apportion(method: Method, size: Count, branches: [Branch]) readonly -> List<Share>

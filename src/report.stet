@@ -18,9 +18,8 @@ fn places_section(council: Council, allocations: [Allocation]) -> Text {
     rows.push([branch.name, branch.members.with_commas(), minimum, cap] + shares)
   }
 
-  members = council.branches.sum(branch => branch.members)
   totals = allocations.map(allocation => total_text(allocation))
-  rows.push(["Total", members.with_commas(), "", ""] + totals)
+  rows.push(["Total", council.members().with_commas(), "", ""] + totals)
 
   "Places in a council of {council.size.with_commas()}\n{table_text(rows)}"
 }
@@ -52,7 +51,7 @@ fn ties_section(allocations: [Allocation]) -> Text {
 
 fn share_text(share: Share) -> Text {
   places = share.places.with_commas()
-  if share.is_tied { "{places} or {(share.places + 1).with_commas()}" } else { places }
+  if share.is_tied { "{places} or {share.most().with_commas()}" } else { places }
 }
 
 fn titles(allocations: [Allocation]) -> List<Text> {

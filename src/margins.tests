@@ -1,0 +1,105 @@
+import ./methods { Share }
+import ./model
+import ./samples { LargeCouncil, SmallCouncil, unlimited }
+
+fn margins(method: Method, council: Council) -> List<Margins> { of(Allocation.of(council, method)) }
+fn clear(members: Count) -> Margin { Margin { members, passes_tie: false } }
+fn past_tie(members: Count) -> Margin { Margin { members, passes_tie: true } }
+
+test "margins that were worked out by hand" {
+  // A has 2 places and B has 1. B's second is level with A's at 101 members, and its first is level
+  // with A's third at 33 2/3. A's third is level with B's first at 120, and its second at 40.
+  expect margins(:dhondt, Council(3, unlimited([101, 40]))) == [
+    Margins { to_gain: past_tie(20), to_lose: past_tie(62) },
+    Margins { to_gain: past_tie(62), to_lose: clear(7) },
+  ]
+}
+
+test "one member settles a tie either way" {
+  settled = Margins { to_gain: clear(1), to_lose: clear(1) }
+  expect margins(each(Method.all), Council(3, unlimited([9, 9]))) == [settled, settled]
+}
+
+test "a branch that's held by a limit, or has no rival, has no margin" {
+  method = each(Method.all)
+  fixed = Margins { to_gain: none, to_lose: none }
+  pinned = Branch { name: "B", members: 50, minimum: 2, cap: 2 }
+  expect margins(method, Council(5, unlimited([10]) + [pinned])) == [fixed, fixed]
+}
+
+test "Adams only takes a branch's one place when it has no members left" {
+  expect margins(:adams, Council(5, unlimited([100, 7])))[1].to_lose == clear(7)
+}
+
+// The share of one branch with this many members, or none if the council would be refused.
+fn modeled_share(method: Method, council: Council, at: Size, members: Count) -> Share? {
+  changed = try council.with_members(at, members)
+  model.shares(method, changed.size, changed.branches)[at]
+}
+
+test "margins agree with changing one member at a time" (
+  small: SmallCouncil,
+  method: Method,
+  pick: u8,
+) {
+  council = small.build()
+  at = pick % council.branches.size
+  members = council.branches[at].members
+  now = model.shares(method, council.size, council.branches)[at]
+  found = margins(method, council)[at]
+
+  var to_lose: Margin? = none, before = now
+  for lost in 1..=members {
+    share = modeled_share(method, council, at, members - lost) else break
+    if share.most() < now.most() {
+      to_lose = Margin { members: lost, passes_tie: before != now }
+      break
+    }
+
+    before = share
+  }
+
+  expect found.to_lose == to_lose
+
+  // No gain in a small council takes 2,000 members, so that's enough to show that there's none.
+  before = now
+  for added in (if found.to_gain is none { 2_000 } else { 1 })..=2_000 {
+    share =
+      modeled_share(method, council, at, members + added) else panic("more members always fit")
+    if share.places > now.places {
+      expect found.to_gain == Margin { members: added, passes_tie: before != now }
+      return
+    }
+
+    before = share
+  }
+
+  expect found.to_gain is none
+}
+
+fn share_with(allocation: Allocation, at: Size, members: Count) -> Share {
+  changed = allocation.council.with_members(at, members) else panic("a margin can be reached")
+  Allocation.of(changed, allocation.method).shares[at]
+}
+
+test "at any size, Python moves the place at the margin and no sooner" (
+  large: LargeCouncil,
+  method: Method,
+) {
+  allocation = Allocation.of(large.build(), method)
+  for at, found in of(allocation) {
+    now = allocation.shares[at]
+    members = allocation.council.branches[at].members
+    if found.to_gain is some(margin) {
+      expect share_with(allocation, at, members + margin.members).places > now.places
+      short = share_with(allocation, at, members + margin.members - 1)
+      expect short.places == now.places and (short != now) == margin.passes_tie
+    }
+
+    if found.to_lose is some(margin) {
+      expect share_with(allocation, at, members - margin.members).most() < now.most()
+      short = share_with(allocation, at, members - margin.members + 1)
+      expect short.most() == now.most() and (short != now) == margin.passes_tie
+    }
+  }
+}
