@@ -2,15 +2,21 @@
 import unicode
 import ./allocation { Allocation }
 import ./council { Council }
+import ./margins { Margin, Margins }
 import ./methods { Method, Share }
 
 pub fn write(council: Council) -> Text {
   allocations = Method.all.map(method => Allocation.of(council, method))
-  [places_section(council, allocations), ties_section(allocations)].join("\n")
+  all_margins = allocations.map(allocation => margins.of(allocation))
+  [
+    places_section(council, allocations),
+    ties_section(allocations),
+    margins_section(council, all_margins),
+  ].join("\n")
 }
 
 fn places_section(council: Council, allocations: [Allocation]) -> Text {
-  var rows: List<List<Text>> = [["Branch", "Members", "Minimum", "Cap"] + titles(allocations)]
+  var rows: List<List<Text>> = [["Branch", "Members", "Minimum", "Cap"] + titles()]
   for at, branch in council.branches {
     minimum = if branch.minimum > 0 { branch.minimum.with_commas() } else { "" }
     cap = branch.cap.map(cap => cap.with_commas()) else ""
@@ -49,14 +55,32 @@ fn ties_section(allocations: [Allocation]) -> Text {
   section("Exact ties, which the association has to settle", lines, "There are none.")
 }
 
+// `all_margins` has a list for each method.
+fn margins_section(council: Council, all_margins: [List<Margins>]) -> Text {
+  var rows: List<List<Text>> = [["Branch"] + titles()]
+  for at, branch in council.branches {
+    rows.push([branch.name] + all_margins.map(column => margins_text(column[at])))
+  }
+
+  "Members from gaining / losing a place, if no other branch changes\n{table_text(rows)}"
+    + "(* one member short of this makes an exact tie; never: no change would do it)\n"
+}
+
+fn margins_text(both: Margins) -> Text {
+  "{margin_text("+", both.to_gain)} / {margin_text("-", both.to_lose)}"
+}
+
+fn margin_text(sign: Str, margin: Margin?) -> Text {
+  Margin { members, passes_tie } = margin else return "never"
+  "{sign}{members.with_commas()}{if passes_tie { "*" } else { "" }}"
+}
+
 fn share_text(share: Share) -> Text {
   places = share.places.with_commas()
   if share.is_tied { "{places} or {share.most().with_commas()}" } else { places }
 }
 
-fn titles(allocations: [Allocation]) -> List<Text> {
-  allocations.map(allocation => "{allocation.method.title}")
-}
+fn titles() -> List<Text> { Method.all.map(method => "{method.title}") }
 
 // The first column has names, and the others have numbers.
 fn table_text(rows: [List<Text>]) -> Text {

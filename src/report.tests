@@ -45,3 +45,13 @@ test "a tie is shown in the table and named below it" {
       Adams: B, C and D are tied for 2 places.
     """
 }
+
+test "margins are side by side, and marked where they pass through a tie" {
+  expect section_of(Council(3, unlimited([101, 40])), "Members from") == """
+    Members from gaining / losing a place, if no other branch changes
+    Branch  Largest remainder      D'Hondt  Sainte-Laguë  Huntington-Hill         Adams
+    A            +100* / -62*  +20* / -62*  +100* / -62*     never / -62*  never / -62*
+    B              +62* / -20    +62* / -7    +62* / -20       +62* / -40    +62* / -40
+    (* one member short of this makes an exact tie; never: no change would do it)
+    """
+}
