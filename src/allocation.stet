@@ -85,6 +85,17 @@ pub fn Allocation.of(council: Council, method: Method) -> Allocation {
   Allocation { method, council, shares, open_places: Int(open_places), rate }
 }
 
+// A branch whose share differs between two allocations.
+pub data Move { at: Size, before: Share, after: Share }
+
+pub fn Allocation.moves_to(self, other: Allocation) -> List<Move> {
+  require other.shares.size == @shares.size
+
+  List
+    .filled_by(@shares.size, at => Move { at, before: @shares[at], after: other.shares[at] })
+    .filter(move => move.before != move.after)
+}
+
 fn is_within_limits(branch: Branch, share: Share) -> Bool {
   share.places >= branch.minimum
     and if share.is_tied {

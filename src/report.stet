@@ -1,9 +1,12 @@
 // The report that the secretary reads.
 import unicode
-import ./allocation { Allocation }
+import ./allocation { Allocation, Move }
+import ./contests { Contest }
 import ./council { Council }
 import ./margins { Margin, Margins }
 import ./methods { Method, Share }
+
+const contests_per_method = 3
 
 pub fn write(council: Council) -> Text {
   allocations = Method.all.map(method => Allocation.of(council, method))
@@ -12,6 +15,7 @@ pub fn write(council: Council) -> Text {
     places_section(council, allocations),
     ties_section(allocations),
     margins_section(council, all_margins),
+    contests_section(allocations, all_margins),
   ].join("\n")
 }
 
@@ -73,6 +77,37 @@ fn margins_text(both: Margins) -> Text {
 fn margin_text(sign: Str, margin: Margin?) -> Text {
   Margin { members, passes_tie } = margin else return "never"
   "{sign}{members.with_commas()}{if passes_tie { "*" } else { "" }}"
+}
+
+fn contests_section(allocations: [Allocation], all_margins: [List<Margins>]) -> Text {
+  var lines = List<Text>()
+  for index, allocation in allocations {
+    closest = contests.closest(allocation, all_margins[index], contests_per_method)
+    if closest.contests.is_empty() { continue }
+
+    lines.push(allocation.method.title)
+    for contest in closest.contests { lines.push("  {contest_text(allocation.council, contest)}") }
+    if closest.others_as_close > 0 {
+      lines.push("  ({closest.others_as_close.with_commas()} more as close as that)")
+    }
+  }
+
+  section("Closest contests", lines, "No change in one branch's members would move a place.")
+}
+
+fn contest_text(council: Council, contest: Contest) -> Text {
+  name = council.branches[contest.change.at].name
+  verb = if contest.change.members > 0 { "gains" } else { "loses" }
+  members = contest.change.members.abs().with_noun("member")
+  "If {name} {verb} {members}: {moves_text(council, contest.moves)}"
+}
+
+fn moves_text(council: Council, moves: [Move]) -> Text {
+  moves
+    .map(
+      move => "{council.branches[move.at].name} {share_text(move.before)} → {share_text(move.after)}"
+    )
+    .join(", ")
 }
 
 fn share_text(share: Share) -> Text {

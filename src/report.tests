@@ -55,3 +55,23 @@ test "margins are side by side, and marked where they pass through a tie" {
     (* one member short of this makes an exact tie; never: no change would do it)
     """
 }
+
+test "the closest contests say who would win and who would lose" {
+  expect section_of(Council(3, unlimited([101, 40])), "Closest").starts_with("""
+    Closest contests
+      Largest remainder
+        If B loses 20 members: A 2 → 3, B 1 → 0
+        If A loses 62 members: A 2 → 1, B 1 → 2
+        If B gains 62 members: A 2 → 1, B 1 → 2
+      D'Hondt
+    """)
+  expect section_of(Council(1, unlimited([5, 5])), "Closest").ends_with("""
+      Adams
+        If A gains 1 member: A 0 or 1 → 1, B 0 or 1 → 0
+        If A loses 1 member: A 0 or 1 → 0, B 0 or 1 → 1
+        If B gains 1 member: A 0 or 1 → 0, B 0 or 1 → 1
+        (1 more as close as that)
+    """)
+  expect section_of(Council(1, unlimited([5])), "Closest")
+    == "Closest contests\n  No change in one branch's members would move a place."
+}
