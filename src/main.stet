@@ -9,7 +9,7 @@ import ./council { Council, Refusal }
 import ./report
 import ./roster { RosterError }
 
-type CouncilSize = Int where it >= 1
+type CouncilSize = Int where 1 <= it < Int.max_value()  // The report adds one to it.
 
 // Divides a council's places among branches by five standard methods. FILE is CSV with the columns
 // branch and members, and optionally minimum and cap. Without it, standard input is read.

@@ -2,7 +2,8 @@
 import unicode
 import ./allocation { Allocation, Move }
 import ./contests { Contest }
-import ./council { Council }
+import ./council { Council, Refusal }
+import ./growth
 import ./margins { Margin, Margins }
 import ./methods { Method, Share }
 
@@ -16,6 +17,7 @@ pub fn write(council: Council) -> Text {
     ties_section(allocations),
     margins_section(council, all_margins),
     contests_section(allocations, all_margins),
+    growth_section(council, allocations),
   ].join("\n")
 }
 
@@ -100,6 +102,23 @@ fn contest_text(council: Council, contest: Contest) -> Text {
   verb = if contest.change.members > 0 { "gains" } else { "loses" }
   members = contest.change.members.abs().with_noun("member")
   "If {name} {verb} {members}: {moves_text(council, contest.moves)}"
+}
+
+fn growth_section(council: Council, allocations: [Allocation]) -> Text {
+  heading = "Who would lose out in a council of {(council.size + 1).with_commas()}"
+  var lines = List<Text>()
+  for allocation in allocations {
+    larger = growth.grown(allocation) catch Refusal(refusal) {
+      return section(heading, [], "That council would be refused: {refusal.reason()}.")
+    }
+
+    losses = growth.losses(allocation, larger)
+    if not losses.is_empty() {
+      lines.push("{allocation.method.title}: {moves_text(council, losses)}")
+    }
+  }
+
+  section(heading, lines, "Nobody, under any method.")
 }
 
 fn moves_text(council: Council, moves: [Move]) -> Text {

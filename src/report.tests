@@ -75,3 +75,13 @@ test "the closest contests say who would win and who would lose" {
   expect section_of(Council(1, unlimited([5])), "Closest")
     == "Closest contests\n  No change in one branch's members would move a place."
 }
+
+test "a branch that would lose out in a larger council is named" {
+  expect section_of(Council(10, unlimited([6, 6, 2])), "Who would")
+    == "Who would lose out in a council of 11\n  Largest remainder: C 2 → 1"
+  expect section_of(Council(11, unlimited([6, 6, 2])), "Who would")
+    == "Who would lose out in a council of 12\n  Nobody, under any method."
+  expect section_of(Council(2, [Branch { name: "A", members: 9, cap: 2 }]), "Who would").contains(
+    "That council would be refused: the council's size is 3, but the branches can hold only 2"
+  )
+}

@@ -1,0 +1,38 @@
+// Who would lose out if the council had one more place, which is known as the Alabama paradox.
+import ./allocation { Allocation, Move, at_best }
+import ./council { Council }
+import ./methods { Share }
+
+// Fails with the Refusal of the larger council, if it has one.
+pub fn grown(allocation: Allocation) -> Allocation {
+  require allocation.council.size < Int.max_value()
+
+  claim if succeeds {
+    result.council.size == allocation.council.size + 1
+      and result.council.branches == allocation.council.branches
+      and result.method == allocation.method
+  }
+
+  Allocation.of(
+    Council(allocation.council.size + 1, allocation.council.branches),
+    allocation.method,
+  )
+}
+
+// Falling into a tie for a place that was certain is losing out, and so is dropping out of a tie.
+spec fn is_worse(after: Share, before: Share) -> Bool {
+  after.places < before.places or at_best(after) < at_best(before)
+}
+
+pub fn losses(before: Allocation, after: Allocation) -> List<Move> {
+  require before.shares.size == after.shares.size
+
+  claim every at in 0..before.shares.size {
+    result.has(Move { at, before: before.shares[at], after: after.shares[at] })
+      == is_worse(after.shares[at], before.shares[at])
+  }
+
+  before.moves_to(after).filter(
+    move => move.after.places < move.before.places or move.after.most() < move.before.most()
+  )
+}

@@ -1,0 +1,30 @@
+import ./council { Branch }
+import ./methods { Method }
+import ./samples { SmallCouncil, unlimited }
+
+fn losses_on_growing(method: Method, council: Council) -> List<Move> {
+  allocation = Allocation.of(council, method)
+  losses(allocation, grown(allocation))
+}
+
+test "the textbook's Alabama paradox" {
+  expect losses_on_growing(:largest_remainder, Council(10, unlimited([6, 6, 2])))
+    == [Move { at: 2, before: Share { places: 2 }, after: Share { places: 1 } }]
+}
+
+test "falling into a tie is losing out, and so is dropping out of one" {
+  expect losses_on_growing(:largest_remainder, Council(5, unlimited([4, 4, 1])))
+    == [Move { at: 2, before: Share { places: 1 }, after: Share { places: 0, is_tied: true } }]
+  expect losses_on_growing(:largest_remainder, Council(3, unlimited([4, 4, 1])))
+    == [Move { at: 2, before: Share { places: 0, is_tied: true }, after: Share { places: 0 } }]
+}
+
+test "a council that's at its caps can't grow" {
+  full = Council(2, [Branch { name: "A", members: 9, cap: 2 }])
+  expect losses_on_growing(:adams, full) fails :ceilings_below_size(2, 3)
+}
+
+test "nobody loses out under a divisor method" (small: SmallCouncil, method: Method) {
+  if method == :largest_remainder { return }
+  expect (losses_on_growing(method, small.build()) catch :ceilings_below_size(_, _) { [] }) == []
+}
