@@ -9,7 +9,8 @@ import ./council { Council, Refusal }
 import ./report
 import ./roster { RosterError }
 
-type CouncilSize = Int where 1 <= it < Int.max_value()  // The report adds one to it.
+// The report also tries a council that's one larger.
+type CouncilSize = Int where 1 <= it < Int.max_value(), "has to be from 1 to 9223372036854775806"
 
 // Divides a council's places among branches by five standard methods. FILE is CSV with the columns
 // branch and members, and optionally minimum and cap. Without it, standard input is read.

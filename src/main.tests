@@ -42,7 +42,8 @@ test "bad input and bad options exit with 2" with scenarios {
     expect run_command("--size 3", input: "branch,members\n,1")
       == refusal(2, "line 2: the branch has no name")
     expect run_command("one.csv").exit_code == 2
-    expect run_command("--size 0 one.csv").exit_code == 2
+    expect run_command("--size 0 one.csv")
+      == refusal(2, "--size: has to be from 1 to 9223372036854775806 (see --help)")
   })
 }
 

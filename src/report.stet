@@ -69,7 +69,7 @@ fn margins_section(council: Council, all_margins: [List<Margins>]) -> Text {
   }
 
   "Members from gaining / losing a place, if no other branch changes\n{table_text(rows)}"
-    + "(* one member short of this makes an exact tie; never: no change would do it)\n"
+    + "(* a change of one member less makes an exact tie; never: no change would do it)\n"
 }
 
 fn margins_text(both: Margins) -> Text {

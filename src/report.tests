@@ -52,7 +52,7 @@ test "margins are side by side, and marked where they pass through a tie" {
     Branch  Largest remainder      D'Hondt  Sainte-Laguë  Huntington-Hill         Adams
     A            +100* / -62*  +20* / -62*  +100* / -62*     never / -62*  never / -62*
     B              +62* / -20    +62* / -7    +62* / -20       +62* / -40    +62* / -40
-    (* one member short of this makes an exact tie; never: no change would do it)
+    (* a change of one member less makes an exact tie; never: no change would do it)
     """
 }
 
