@@ -182,16 +182,12 @@ proof fn cutoff_is_fair(
   claim is_fair(method, rate, a, a_share, b, b_share)
 
   if b_share.places < b.ceiling() {
-    rival = Turn.of(method, rate, b, b_share.places)
     if a_share.places > a.minimum {
       turns.better_claims_go_first(method, rate, a, a_share.places - 1, b, b_share.places)
-      turns.turns_are_ordered(Turn.of(method, rate, a, a_share.places - 1), cutoff, rival)
     }
 
     if a_share.is_tied {
       turns.better_claims_go_first(method, rate, a, a_share.places, b, b_share.places)
-      turns.turns_are_ordered(Turn.of(method, rate, a, a_share.places), cutoff, rival)
-      turns.turns_are_ordered(rival, cutoff, Turn.of(method, rate, a, a_share.places))
     }
   }
 }

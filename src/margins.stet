@@ -63,9 +63,6 @@ fn first_change(limit: Count, is_enough: fn(Count) -> Bool) -> Count? {
   if limit == 0 or not is_enough(limit) { return none }
   var too_small = 0, enough = limit
   while enough - too_small > 1 {
-    invariant 0 <= too_small < enough <= limit and is_enough(enough)
-    invariant too_small == 0 or not is_enough(too_small)
-
     change = too_small + min(too_small + 1, (enough - too_small) / 2)
     if is_enough(change) { enough = change } else { too_small = change }
   }

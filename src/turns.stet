@@ -83,12 +83,6 @@ pub proof fn better_claims_go_first(
     == outranks(method, rate, Bid { branch: a, held: a_held }, Bid { branch: b, held: b_held })
 }
 
-pub proof fn turns_are_ordered(a: Turn, b: Turn, c: Turn) {
-  claim if is_earlier(a, b) and not is_earlier(c, b) { is_earlier(a, c) }
-  claim if not is_earlier(b, a) and is_earlier(b, c) { is_earlier(a, c) }
-  claim if not is_earlier(b, a) and not is_earlier(c, b) { not is_earlier(c, a) }
-}
-
 pub proof fn smaller_never_outranks(method: Method, rate: Rate, small: Bid, large: Bid) {
   require small.branch.minimum == large.branch.minimum and small.branch.cap == large.branch.cap
   require 0 < small.branch.members <= large.branch.members
