@@ -24,3 +24,15 @@
 ## Other rules
 - A branch with no members gets its minimum and no more, even if that leaves the council unfilled
   and so refused.
+- Branches are listed largest first, and then by name, whatever their order in the file.
+- A margin is the change that wins or loses a place outright. For a tied branch, that's the tied
+  place.
+- A margin is `never` if no membership that the command would accept moves the place. The memberships
+  have to total less than 2^63, and a branch can't lose its last member if that would leave the
+  council unfilled.
+- Equally close contests are listed in the branches' order, and any that don't fit are counted.
+- In a larger council, a branch loses out if its certain places fall, or the most that it could get
+  does. If the caps leave no room for a larger council, the report says so.
+- An unknown column is refused, so that a misspelled `cap` isn't ignored. So is a branch that's listed
+  twice, even in another case. Counts are plain digits, with no thousands separators.
+- The file has to be UTF-8, and may be separated by commas, semicolons, tabs or bars.
