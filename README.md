@@ -49,8 +49,8 @@ about it, so **its answer is checked on every call**, and there's no report if t
   more branches in it than places.
 - No branch is below its minimum or above its cap, whoever wins the tie.
 - A place above a minimum is only won outright by a strictly better claim than that of every branch
-  with room for another. Tied branches have exactly equal claims, which beat everyone else's. So the
-  order of the list can't settle a tie.
+  with room for another. Tied branches have exactly equal claims, which beat those of the other
+  branches with room. So the order of the list can't settle a tie.
 - Of two branches with the same limits, the larger never does worse, and equal ones fare alike.
 
 **Also proved:**
