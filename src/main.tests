@@ -1,6 +1,7 @@
 // These tests run the real main, and the real Python, on a simulated machine.
 import random
 import server/scenarios { CommandResult, run_command }
+import ./methods { Methods, Share }
 import ./samples { SmallCouncil }
 
 fn with_tool(scene: fn()) {
@@ -60,5 +61,13 @@ test "the order of the file makes no difference" (small: SmallCouncil, seed: Int
     var rng = random.new(seed)
     rng.shuffle(edit rows)
     expect run_command("--size {council.size}", input: header + rows.join("")) == first
+  })
+}
+
+test "a wrong answer from Python is never printed" with scenarios {
+  Methods.apportion.answer_next([Share { places: 2 }])
+  with_tool(() => {
+    expect run_command("--size 3 one.csv")
+      == refusal(4, "bug: the Largest remainder allocation failed its check")
   })
 }
