@@ -31,6 +31,12 @@ test "Adams only takes a branch's one place when it has no members left" {
   expect margins(:adams, Council(5, unlimited([100, 7])))[1].to_lose == clear(7)
 }
 
+test "no number of members takes another branch's first place under Huntington-Hill" {
+  council = Council(2, unlimited([0, 1, 1]))
+  expect margins(:huntington_hill, council)[1].to_gain is none
+  expect modeled_share(:huntington_hill, council, 1, 2_001) == Share { places: 1 }
+}
+
 // The share of one branch with this many members, or none if the council would be refused.
 fn modeled_share(method: Method, council: Council, at: Size, members: Count) -> Share? {
   changed = try council.with_members(at, members)

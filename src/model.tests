@@ -46,7 +46,10 @@ fn possible_outcomes(method: Method, size: Int, branches: [Branch]) -> List<List
 
 data Fraction { top: Int, bottom: Int }
 
-fn is_above(a: Fraction, b: Fraction) -> Bool { a.top * b.bottom > b.top * a.bottom }
+// A fraction over 0 is above all the others, and two of those compare by their tops.
+fn is_above(a: Fraction, b: Fraction) -> Bool {
+  if a.bottom == 0 and b.bottom == 0 { a.top > b.top } else { a.top * b.bottom > b.top * a.bottom }
+}
 
 fn priority(method: Method, branch: Branch, quota: Fraction, held: Int) -> Fraction {
   members = branch.members
@@ -54,8 +57,6 @@ fn priority(method: Method, branch: Branch, quota: Fraction, held: Int) -> Fract
     :largest_remainder => Fraction { top: quota.top - held * quota.bottom, bottom: quota.bottom }
     :dhondt => Fraction { top: members, bottom: held + 1 }
     :sainte_lague => Fraction { top: 2 * members, bottom: 2 * held + 1 }
-    // A tiny divisor stands in for 0.
-    :huntington_hill | :adams if held == 0 => Fraction { top: members * 1_000_000, bottom: 1 }
     :huntington_hill => Fraction { top: members * members, bottom: held * (held + 1) }
     :adams => Fraction { top: members, bottom: held }
   }
