@@ -44,6 +44,28 @@ pub spec fn fills(size: Int, branches: [Branch], places: [Int]) -> Bool {
   }
 }
 
+// Whether what the refusal says is so, figures included.
+pub spec fn is_true_of(refusal: Refusal, size: Int, branches: [Branch]) -> Bool {
+  match refusal {
+    :minimum_above_cap(name) => any branch in branches {
+      branch.name == name and branch.cap is some(cap) and branch.minimum > cap
+    }
+    :minimums_exceed_size(minimums, stated_size) =>
+      minimums == branches.sum(branch => branch.minimum) and minimums > size and stated_size == size
+    :ceilings_below_size(ceilings, stated_size) => ceilings
+        == branches.sum(branch => stated_limit(branch))
+      and ceilings < size
+      and stated_size == size
+      and every branch in branches { branch.members == 0 or branch.cap is not none }
+    :too_many_members => branches.sum(branch => branch.members) >= 1 << 63
+  }
+}
+
+// The most that a refusal says a branch can hold. It never speaks of one that has no limit.
+spec fn stated_limit(branch: Branch) -> Int {
+  if branch.members > 0 and branch.cap is some(cap) { cap } else { branch.minimum }
+}
+
 pub fn Council.new(size: Count, take branches: List<Branch>) -> Council {
   claim if succeeds { result.size == size and result.branches == old branches }
 
@@ -51,6 +73,9 @@ pub fn Council.new(size: Count, take branches: List<Branch>) -> Council {
   claim if fails and (old branches).sum(branch => branch.members) <= Int.max_value() {
     every places: List<Int> { not fills(size, old branches, places) }
   }
+
+  // The reason that's given is a true one.
+  claim if fails refusal { is_true_of(refusal, size, old branches) }
 
   if branches.first_where(branch => branch.has_minimum_above_cap()) is some(branch) {
     fail Refusal.minimum_above_cap(branch.name)

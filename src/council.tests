@@ -29,5 +29,7 @@ test "totals that don't fit in an Int are refused" {
   expect Council(1, [crowded, Branch { name: "South", members: 1 }]) fails :too_many_members
 
   greedy = Branch { name: "North", members: 1, minimum: most }
-  expect Council(most, [greedy, greedy]) fails :minimums_exceed_size(_, _)
+  expect Council(most, [greedy, greedy]) fails :minimums_exceed_size(minimums, size)
+    and minimums == 2 * i128(most)
+    and size == most
 }

@@ -32,6 +32,8 @@ test "a council that can't be filled is refused with the reason" with scenarios 
     )
     expect run_command("--size 3", input: "branch,members,minimum,cap\nNorth,5,3,2")
       == refusal(1, "refused: North has a minimum above its cap")
+    expect run_command("--size 3", input: "branch,members\nNorth,9223372036854775807\nSouth,1")
+      == refusal(1, "refused: the memberships add up to more than 9,223,372,036,854,775,807")
   })
 }
 
