@@ -88,8 +88,27 @@ pub fn Allocation.of(council: Council, method: Method) -> Allocation {
 // A branch whose share differs between two allocations.
 pub data Move { at: Size, before: Share, after: Share }
 
+// Whether each move is one branch's, with its true shares. They're in the branches' order, so none
+// is repeated.
+pub spec fn are_true_moves(moves: [Move], before: Allocation, after: Allocation) -> Bool {
+  (every move in moves {
+    before.shares.get(move.at) == move.before and after.shares.get(move.at) == move.after
+  })
+    and every i in 0..moves.size {
+      every j in 0..i { moves[j].at < moves[i].at }
+    }
+}
+
 pub fn Allocation.moves_to(self, other: Allocation) -> List<Move> {
   require other.shares.size == @shares.size
+
+  claim are_true_moves(result, self, other)
+  claim every move in result { move.before != move.after }
+  claim every at in 0..@shares.size {
+    if @shares[at] != other.shares[at] {
+      result.has(Move { at, before: @shares[at], after: other.shares[at] })
+    }
+  }
 
   List
     .filled_by(@shares.size, at => Move { at, before: @shares[at], after: other.shares[at] })

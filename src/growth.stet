@@ -1,6 +1,6 @@
 // Who would lose out if the council had one more place, which is known as the Alabama paradox.
-import ./allocation { Allocation, Move, at_best }
-import ./council { Council }
+import ./allocation { Allocation, Move, are_true_moves, at_best }
+import ./council { Council, Refusal, is_true_of }
 import ./methods { Share }
 
 // Fails with the Refusal of the larger council, if it has one.
@@ -11,6 +11,10 @@ pub fn grown(allocation: Allocation) -> Allocation {
     result.council.size == allocation.council.size + 1
       and result.council.branches == allocation.council.branches
       and result.method == allocation.method
+  }
+
+  claim if fails Refusal(refusal) {
+    is_true_of(refusal, allocation.council.size + 1, allocation.council.branches)
   }
 
   Allocation.of(
@@ -31,6 +35,10 @@ pub fn losses(before: Allocation, after: Allocation) -> List<Move> {
     result.has(Move { at, before: before.shares[at], after: after.shares[at] })
       == is_worse(after.shares[at], before.shares[at])
   }
+
+  // There's nothing else in the list, and nothing twice.
+  claim are_true_moves(result, before, after)
+  claim every move in result { is_worse(move.after, move.before) }
 
   before.moves_to(after).filter(
     move => move.after.places < move.before.places or move.after.most() < move.before.most()

@@ -1,5 +1,6 @@
 import ./council { Branch }
 import ./methods { Method }
+import ./model
 import ./samples { SmallCouncil, unlimited }
 
 fn losses_on_growing(method: Method, council: Council) -> List<Move> {
@@ -28,3 +29,24 @@ test "nobody loses out under a divisor method" (small: SmallCouncil, method: Met
   if method == :largest_remainder { return }
   expect (losses_on_growing(method, small.build()) catch :ceilings_below_size(_, _) { [] }) == []
 }
+
+// Generated councils seldom show the paradox, so this tries a family in which it's common.
+test "the losers are those that the plain version finds" {
+  var losers = 0
+  for large in 3..=7 {
+    branches = unlimited([1, large, 2, large, large + 1])
+    for size in 1..=20 {
+      now = model.shares(:largest_remainder, size, branches)
+      then = model.shares(:largest_remainder, size + 1, branches)
+      expected = List
+        .filled_by(branches.size, at => Move { at, before: now[at], after: then[at] })
+        .filter(move => rank(move.after) < rank(move.before))
+      expect losses_on_growing(:largest_remainder, Council(size, branches)) == expected
+      losers += expected.size
+    }
+  }
+
+  expect losers > 0
+}
+
+fn rank(share: Share) -> (Int, Bool) { (share.places, share.is_tied) }
