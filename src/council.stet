@@ -100,3 +100,11 @@ pub fn Council.with_members(self, at: Size, members: Count) -> Council? {
   branches[at].members = members
   Council(@size, branches) catch _ { none }
 }
+
+// Whether the two lists are alike, except perhaps for one branch's members.
+pub spec fn differ_only_in_members(a: [Branch], b: [Branch], at: Int) -> Bool {
+  a.size == b.size
+    and 0 <= at < a.size
+    and b[at] == Branch { ..a[at], members: b[at].members }
+    and every i in 0..a.size { i == at or a[i] == b[i] }
+}

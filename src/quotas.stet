@@ -1,6 +1,7 @@
 // Each branch's exact share of the places, before any rounding. Python works these out too, in
 // another way, so that largest remainder isn't checked against its own figures.
-import ./council { Branch, Council, Count }
+import ./council { Branch, Council, Count, differ_only_in_members }
+import ./totals
 
 // So many places for so many members. Quotas are counted in 1/members of a place, to stay whole.
 pub data Rate { places: Count, members: Count } where members > 0
@@ -60,4 +61,86 @@ fn find_rate(council: Council) -> Rate {
       not is_held
     })
   }
+}
+
+// Whether one quota is no more than another, when each has its own rate.
+pub spec fn quota_at_most(a: Branch, a_rate: Rate, b: Branch, b_rate: Rate) -> Bool {
+  exact_quota(a, a_rate) * b_rate.members <= exact_quota(b, b_rate) * a_rate.members
+}
+
+// When one branch grows, its quota doesn't fall and nobody else's rises.
+pub proof fn growth_shifts_quotas(
+  size: Int,
+  before: [Branch],
+  rate: Rate,
+  after: [Branch],
+  new_rate: Rate,
+  at: Int,
+  other: Int,
+) {
+  require differ_only_in_members(before, after, at) and before[at].members <= after[at].members
+  require 0 <= other < before.size and other != at
+  require every branch in before { not branch.has_minimum_above_cap() }
+  require before.sum(branch => exact_quota(branch, rate)) == size * rate.members
+  require after.sum(branch => exact_quota(branch, new_rate)) == size * new_rate.members
+
+  claim quota_at_most(before[at], rate, after[at], new_rate)
+  claim quota_at_most(before[other], new_rate, before[other], rate)
+
+  // Over a common denominator, both lists of quotas have the same total.
+  spec was = scaled_quotas(before, rate, new_rate.members)
+  spec now = scaled_quotas(after, new_rate, rate.members)
+  prove was.sum() == now.sum()
+  if rate.places * new_rate.members <= new_rate.places * rate.members {
+    prove every i in 0..before.size { was[i] <= now[i] } by {
+      quota_rises(before[i], rate, after[i], new_rate)
+    }
+
+    totals.compare_others(was, now, other)
+    prove was[at] <= now[at] and now[other] <= was[other]
+  } else {
+    prove every i in 0..before.size {
+      if i != at { now[i] <= was[i] }
+    } by {
+      quota_rises(after[i], new_rate, before[i], rate)
+    }
+
+    totals.compare_others(now, was, at)
+    prove was[at] <= now[at] and now[other] <= was[other]
+  }
+}
+
+spec fn scaled_quotas(branches: [Branch], rate: Rate, factor: Int) -> [Int] {
+  opaque
+
+  claim result.size == branches.size
+  claim every i, branch in branches { result[i] == exact_quota(branch, rate) * factor }
+  claim result.sum() == branches.sum(branch => exact_quota(branch, rate)) * factor
+
+  branches.map(branch => exact_quota(branch, rate) * factor)
+}
+
+proof fn quota_rises(a: Branch, a_rate: Rate, b: Branch, b_rate: Rate) {
+  require a.minimum == b.minimum and a.cap == b.cap and a.members <= b.members
+  require not a.has_minimum_above_cap()
+  require a_rate.places * b_rate.members <= b_rate.places * a_rate.members
+
+  claim quota_at_most(a, a_rate, b, b_rate)
+
+  spec whole = a_rate.members * b_rate.members
+  quota_scales(a, a_rate, b_rate.members)
+  quota_scales(b, b_rate, a_rate.members)
+  prove a.members * a_rate.places * b_rate.members <= b.members * b_rate.places * a_rate.members
+  prove a.ceiling() * whole <= b.ceiling() * whole
+}
+
+proof fn quota_scales(branch: Branch, rate: Rate, factor: Int) {
+  require factor > 0
+
+  spec whole = rate.members * factor
+
+  claim exact_quota(branch, rate) * factor == min(
+    max(branch.members * rate.places * factor, branch.minimum * whole),
+    branch.ceiling() * whole,
+  )
 }

@@ -3,7 +3,7 @@
 import big
 import ./council { Branch, Count }
 import ./methods { Method }
-import ./quotas { Rate, exact_quota }
+import ./quotas { Rate, exact_quota, quota_at_most }
 
 // A branch that holds some places, asking for one more.
 pub spec data Bid { branch: Branch, held: Int }
@@ -88,4 +88,77 @@ pub proof fn smaller_never_outranks(method: Method, rate: Rate, small: Bid, larg
   require 0 < small.branch.members <= large.branch.members
 
   claim if small.held >= large.held >= 0 { not outranks(method, rate, small, large) }
+}
+
+pub spec fn is_real(bid: Bid) -> Bool { bid.branch.members > 0 and bid.held >= 0 }
+
+// Claims are in a consistent order.
+pub proof fn ranks_in_order(method: Method, rate: Rate, a: Bid, b: Bid, c: Bid) {
+  require is_real(a) and is_real(b) and is_real(c)
+
+  claim not (outranks(method, rate, a, b) and outranks(method, rate, b, a))
+  claim if outranks(method, rate, a, c) {
+    outranks(method, rate, a, b) or outranks(method, rate, b, c)
+  }
+
+  if method is :huntington_hill and a.held > 0 and b.held > 0 and c.held > 0 {
+    fractions_in_order(
+      a.branch.members * a.branch.members,
+      a.held * (a.held + 1),
+      b.branch.members * b.branch.members,
+      b.held * (b.held + 1),
+      c.branch.members * c.branch.members,
+      c.held * (c.held + 1),
+    )
+  }
+}
+
+proof fn fractions_in_order(a: Int, a_under: Int, b: Int, b_under: Int, c: Int, c_under: Int) {
+  require a_under > 0 and b_under > 0 and c_under > 0
+
+  claim if a * c_under > c * a_under { a * b_under > b * a_under or b * c_under > c * b_under }
+}
+
+// A branch's claim to each place is weaker than its claim to the one before.
+pub proof fn later_places_rank_lower(method: Method, rate: Rate, early: Bid, late: Bid) {
+  require is_real(early) and late.branch == early.branch and early.held < late.held
+
+  claim outranks(method, rate, early, late)
+}
+
+// A branch that grows doesn't fall behind a rival. Under largest remainder, that's so as long as
+// its quota doesn't fall and the rival's doesn't rise.
+pub proof fn growth_keeps_rank(
+  method: Method,
+  rate: Rate,
+  bid: Bid,
+  new_rate: Rate,
+  grown: Bid,
+  rival: Bid,
+) {
+  require is_real(bid) and is_real(rival)
+  require grown.held == bid.held and grown.branch.members >= bid.branch.members
+  require if method is :largest_remainder {
+    quota_at_most(bid.branch, rate, grown.branch, new_rate)
+      and quota_at_most(rival.branch, new_rate, rival.branch, rate)
+  }
+
+  claim if outranks(method, rate, bid, rival) { outranks(method, new_rate, grown, rival) }
+  claim if outranks(method, new_rate, rival, grown) { outranks(method, rate, rival, bid) }
+
+  if method is :largest_remainder {
+    spec lead = exact_quota(bid.branch, rate)
+      - exact_quota(rival.branch, rate)
+      - (bid.held - rival.held) * rate.members
+    spec new_lead = exact_quota(grown.branch, new_rate)
+      - exact_quota(rival.branch, new_rate)
+      - (bid.held - rival.held) * new_rate.members
+    prove lead * new_rate.members <= new_lead * rate.members
+    prove if lead > 0 { new_lead > 0 }
+    prove if new_lead < 0 { lead < 0 }
+  } else {
+    ranks_in_order(method, rate, bid, grown, rival)
+    ranks_in_order(method, rate, rival, bid, grown)
+    prove not outranks(method, rate, bid, grown)
+  }
 }

@@ -1,0 +1,274 @@
+// What a branch has to get, in any Allocation at all, given how its claim compares with the
+// others'. This is all proof. It lets other code say what a council would get without apportioning
+// it.
+import ./allocation { Allocation, at_best }
+import ./council { Branch, differ_only_in_members }
+import ./methods { Method }
+import ./quotas { Rate, exact_quota }
+import ./totals
+import ./turns { Bid, is_real, outranks }
+
+// A council under one method, which may never have been apportioned.
+pub spec data Race { method: Method, size: Int, branches: [Branch], rate: Rate }
+
+pub spec fn race_of(allocation: Allocation) -> Race {
+  Race {
+    method: allocation.method,
+    size: allocation.council.size,
+    branches: allocation.council.branches,
+    rate: allocation.rate,
+  }
+}
+
+pub spec fn is_sound(race: Race) -> Bool {
+  (every branch in race.branches { not branch.has_minimum_above_cap() })
+    and if race.method is :largest_remainder {
+      race.branches.sum(branch => exact_quota(branch, race.rate)) == race.size * race.rate.members
+    }
+}
+
+// Whether `other` apportions the same council by the same method, except that the branch at `at`
+// may have another number of members.
+pub spec fn is_rerun(other: Allocation, race: Race, at: Int) -> Bool {
+  other.method == race.method
+    and other.council.size == race.size
+    and differ_only_in_members(race.branches, other.council.branches, at)
+}
+
+// Whether `a` has the better claim, or if not `strictly`, at least as good a claim.
+pub spec fn leads(race: Race, a: Bid, b: Bid, strictly: Bool) -> Bool {
+  if strictly {
+    outranks(race.method, race.rate, a, b)
+  } else {
+    not outranks(race.method, race.rate, b, a)
+  }
+}
+
+// If the branches held these places, there would be one to spare, and the branch at `at` would lead
+// everyone who could take it.
+pub spec fn is_ahead(race: Race, at: Int, held: [Int], strictly: Bool) -> Bool {
+  if held.size != race.branches.size or not (0 <= at < held.size) { return false }
+  own = Bid { branch: race.branches[at], held: held[at] }
+  held.sum() < race.size
+    and is_real(own)
+    and own.held < own.branch.ceiling()
+    and every i, branch in race.branches {
+      if i != at {
+        held[i] >= branch.minimum
+          and if held[i] < branch.ceiling() {
+            leads(race, own, Bid { branch, held: held[i] }, strictly)
+          }
+      }
+    }
+}
+
+// If the branches held these places, the council would be full, and everyone who could give one up
+// would lead the branch at `at`.
+pub spec fn is_behind(race: Race, at: Int, held: [Int], strictly: Bool) -> Bool {
+  if held.size != race.branches.size or not (0 <= at < held.size) { return false }
+  own = Bid { branch: race.branches[at], held: held[at] }
+  held.sum() >= race.size
+    and is_real(own)
+    and own.held >= own.branch.minimum
+    and every i, branch in race.branches {
+      if i != at {
+        held[i] <= branch.ceiling()
+          and if held[i] > branch.minimum {
+            leads(race, Bid { branch, held: held[i] - 1 }, own, strictly)
+          }
+      }
+    }
+}
+
+// The places that each branch has won outright.
+pub spec fn certain_places(allocation: Allocation) -> [Int] {
+  opaque
+
+  claim result.size == allocation.shares.size
+  claim every i, share in allocation.shares { result[i] == share.places }
+  claim result.sum() == allocation.council.size - allocation.open_places
+
+  allocation.shares.map(share => Int(share.places))
+}
+
+// The places that each branch would have if it won its tie.
+pub spec fn possible_places(allocation: Allocation) -> [Int] {
+  opaque
+
+  claim result.size == allocation.shares.size
+  claim every i, share in allocation.shares { result[i] == at_best(share) }
+  claim result.sum()
+    == allocation.council.size
+      - allocation.open_places
+      + allocation.shares.count(share => share.is_tied)
+
+  allocation.shares.map(share => at_best(share))
+}
+
+pub proof fn within_limits(allocation: Allocation, at: Int) {
+  require 0 <= at < allocation.shares.size
+
+  spec (branch, share) = (allocation.council.branches[at], allocation.shares[at])
+
+  claim branch.minimum <= share.places and at_best(share) <= branch.ceiling()
+  claim if share.is_tied { allocation.open_places > 0 }
+  claim (allocation.open_places > 0)
+    == (possible_places(allocation).sum() > allocation.council.size)
+  claim possible_places(allocation).sum() >= allocation.council.size
+}
+
+// The claim to any place that's held or tied for leads the claim to any that wasn't won outright.
+// They're only level if both places are in the tie.
+pub proof fn winners_lead(allocation: Allocation, i: Int, i_held: Int, j: Int, j_held: Int) {
+  require 0 <= i < allocation.shares.size and 0 <= j < allocation.shares.size
+
+  spec winner = Bid { branch: allocation.council.branches[i], held: i_held }
+  spec loser = Bid { branch: allocation.council.branches[j], held: j_held }
+  spec (i_share, j_share) = (allocation.shares[i], allocation.shares[j])
+  spec (method, rate) = (allocation.method, allocation.rate)
+
+  require winner.branch.minimum <= i_held < at_best(i_share)
+  require j_share.places <= j_held < loser.branch.ceiling()
+
+  claim is_real(winner) and is_real(loser)
+  claim not outranks(method, rate, loser, winner)
+  claim outranks(method, rate, winner, loser)
+    == (i_held < i_share.places or j_held >= at_best(j_share))
+
+  within_limits(allocation, i)
+  within_limits(allocation, j)
+  spec last = Bid { ..winner, held: max(i_held, i_share.places - 1) }
+  spec next = Bid { ..loser, held: j_share.places }
+  prove is_real(winner) and is_real(loser) and is_real(last) and is_real(next)
+  prove outranks(method, rate, last, next) == (i_held < i_share.places or not j_share.is_tied)
+  turns.ranks_in_order(method, rate, last, winner, next)
+  prove not outranks(method, rate, next, last)
+  if i_held < last.held { turns.later_places_rank_lower(method, rate, winner, last) }
+  if next.held < j_held { turns.later_places_rank_lower(method, rate, next, loser) }
+  turns.ranks_in_order(method, rate, winner, next, last)
+  turns.ranks_in_order(method, rate, next, winner, loser)
+  turns.ranks_in_order(method, rate, winner, loser, next)
+  turns.ranks_in_order(method, rate, winner, next, loser)
+}
+
+// A branch that's ahead gets the place, or at least ties for it, with those members or any more.
+pub proof fn ahead_wins(race: Race, at: Int, held: [Int], strictly: Bool, other: Allocation) {
+  require is_sound(race) and is_ahead(race, at, held, strictly) and is_rerun(other, race, at)
+  require other.council.branches[at].members >= race.branches[at].members
+
+  spec share = other.shares[at]
+
+  claim held[at] < if strictly { share.places } else { at_best(share) }
+
+  if held[at] >= (if strictly { share.places } else { at_best(share) }) {
+    spec possible = possible_places(other)
+    spec own = Bid { branch: other.council.branches[at], held: held[at] }
+    prove own.held < own.branch.ceiling()
+    prove every i in 0..held.size { i == at or possible[i] <= held[i] } by {
+      if i != at and possible[i] > held[i] {
+        within_limits(other, i)
+        winners_lead(other, i, held[i], at, held[at])
+        growth_keeps_rank(race, race_of(other), at, held[at], i, held[i])
+      }
+    }
+
+    totals.compare_others(possible, held, at)
+    within_limits(other, at)
+  }
+}
+
+// A branch that's behind misses the place, or at best ties for it, with those members or any fewer.
+pub proof fn behind_loses(race: Race, at: Int, held: [Int], strictly: Bool, other: Allocation) {
+  require is_sound(race) and is_behind(race, at, held, strictly) and is_rerun(other, race, at)
+  require other.council.branches[at].members <= race.branches[at].members
+
+  spec share = other.shares[at]
+
+  claim held[at] >= if strictly { at_best(share) } else { share.places }
+
+  if held[at] < (if strictly { at_best(share) } else { share.places }) {
+    spec certain = certain_places(other)
+    prove every i in 0..held.size { i == at or held[i] <= certain[i] } by {
+      if i != at and held[i] > certain[i] {
+        within_limits(other, i)
+        winners_lead(other, at, held[at], i, held[i] - 1)
+        growth_keeps_rank(race_of(other), race, at, held[at], i, held[i] - 1)
+      }
+    }
+
+    totals.compare_others(held, certain, at)
+    within_limits(other, at)
+  }
+}
+
+proof fn growth_keeps_rank(before: Race, after: Race, at: Int, held: Int, i: Int, i_held: Int) {
+  require is_sound(before) and is_sound(after)
+  require before.method == after.method and before.size == after.size
+  require differ_only_in_members(before.branches, after.branches, at)
+  require 0 <= i < before.branches.size and i != at
+
+  spec own = Bid { branch: before.branches[at], held }
+  spec grown = Bid { branch: after.branches[at], held }
+  spec rival = Bid { branch: before.branches[i], held: i_held }
+
+  require is_real(own) and is_real(rival) and own.branch.members <= grown.branch.members
+
+  claim if leads(before, own, rival, true) { leads(after, grown, rival, true) }
+  claim if leads(before, own, rival, false) { leads(after, grown, rival, false) }
+
+  if before.method is :largest_remainder {
+    quotas.growth_shifts_quotas(
+      before.size, before.branches, before.rate, after.branches, after.rate, at, i,
+    )
+  }
+
+  turns.growth_keeps_rank(before.method, before.rate, own, after.rate, grown, rival)
+}
+
+// **More members never hurt a branch,** under any method, if no other branch changes.
+pub proof fn members_never_hurt(before: Allocation, after: Allocation, at: Size) {
+  require is_rerun(after, race_of(before), at)
+  require after.council.branches[at].members >= before.council.branches[at].members
+
+  claim after.shares[at].places >= before.shares[at].places
+  claim at_best(after.shares[at]) >= at_best(before.shares[at])
+
+  spec (race, share) = (race_of(before), before.shares[at])
+  within_limits(before, at)
+  within_limits(after, at)
+  if share.places > race.branches[at].minimum {
+    spec held = certain_places(before).with_item_at(at, share.places - 1)
+    holder_is_ahead(before, at, share.places - 1)
+    ahead_wins(race, at, held, true, after)
+  }
+
+  if share.is_tied {
+    spec held = certain_places(before).with_item_at(at, share.places)
+    holder_is_ahead(before, at, share.places)
+    ahead_wins(race, at, held, false, after)
+  }
+}
+
+proof fn holder_is_ahead(allocation: Allocation, at: Int, held: Int) {
+  require 0 <= at < allocation.shares.size
+  require allocation.council.branches[at].minimum <= held < at_best(allocation.shares[at])
+
+  spec (race, certain) = (race_of(allocation), certain_places(allocation))
+  spec strictly = held < allocation.shares[at].places
+
+  claim is_ahead(race, at, certain.with_item_at(at, held), strictly)
+
+  within_limits(allocation, at)
+  prove every i, branch in race.branches {
+    if certain[i] < branch.ceiling() {
+      leads(
+        race,
+        Bid { branch: race.branches[at], held },
+        Bid { branch, held: certain[i] },
+        strictly,
+      )
+    }
+  } by {
+    winners_lead(allocation, at, held, i, certain[i])
+  }
+}
