@@ -2,10 +2,13 @@
 //
 // A search tries dozens of memberships for every branch, so it doesn't apportion the council again
 // for each. It only asks how that branch would fare in the contest for one place.
-import ./allocation { Allocation }
+part proofs/remainders
+
+import ./allocation { Allocation, at_best }
 import ./council { Branch, Council, Count }
 import ./methods { Method }
-import ./quotas { Rate }
+import ./quotas { Rate, exact_quota, quotas_add_up }
+import ./standings { Race, is_ahead, is_behind, is_rerun, is_sound }
 import ./turns { Turn }
 
 // The smallest change in members that wins or loses the place outright. One member short of that,
@@ -70,12 +73,31 @@ fn first_change(limit: Count, is_enough: fn(Count) -> Bool) -> Count? {
   enough
 }
 
+// Whether the branch may compete for the place after its first `held`.
+spec fn is_at_stake(branches: [Branch], at: Int, held: Int) -> Bool {
+  0 <= at < branches.size and branches[at].minimum <= held < branches[at].ceiling()
+}
+
+// Whether `other` agrees with the outcome that was found for this many members. With more the
+// branch does at least as well for that place, and with fewer it does no better.
+spec fn bears_out(other: Allocation, at: Int, members: Int, held: Int, outcome: Outcome) -> Bool {
+  if not (0 <= at < other.shares.size) { return false }
+  added = other.council.branches[at].members - members
+  has_won = other.shares[at].places > held
+  has_lost = at_best(other.shares[at]) <= held
+  match outcome {
+    :wins => if added >= 0 { has_won }
+    :ties => (if added >= 0 { not has_lost }) and (if added <= 0 { not has_won })
+    :loses => if added <= 0 { has_lost }
+  }
+}
+
 // How the branch would fare for the place after its first `held`, if it had this many members.
 fn outcome(allocation: Allocation, at: Size, members: Count, held: Count, rival: Turn) -> Outcome {
   if members == 0 { return :loses }
   if allocation.method == :largest_remainder {
     changed = allocation.council.with_members(at, members) else panic("the search stays in range")
-    return outcome_by_remainders(changed, at, held)
+    return outcome_by_remainders(changed, Rate.of(changed), at, held)
   }
 
   // Under a divisor method the others' turns don't move, so only the nearest rival matters.
@@ -85,14 +107,29 @@ fn outcome(allocation: Allocation, at: Size, members: Count, held: Count, rival:
 }
 
 // One branch's members move everyone's quotas, so all the remainders have to be counted again.
-fn outcome_by_remainders(council: Council, at: Size, held: Count) -> Outcome {
-  rate = Rate.of(council)
+fn outcome_by_remainders(council: Council, rate: Rate, at: Size, held: Count) -> Outcome {
+  proved require quotas_add_up(council, rate)
+  claim every other: Allocation {
+    if is_at_stake(council.branches, at, held)
+        and is_rerun(other, remainder_race(council, rate), at) {
+      bears_out(other, at, council.branches[at].members, held, result)
+    }
+  } by {
+    remainders_decide(council, rate, at, held, result, other)
+  }
+
   own = rate.quota(council.branches[at]) - rate.scaled(held)
   if own <= 0 { return :loses }
   if own >= rate.members { return :wins }
 
   remainders = council.branches.map(branch => rate.quota(branch) % rate.members)
+  prove remainders == remainders_of(council, rate)
   spare_places = remainders.sum() / rate.members
+  prove spare_places == remainders_of(council, rate).sum() / rate.members
+  prove remainders.count(remainder => remainder >= own)
+    == remainders_of(council, rate).count(remainder => remainder >= own)
+  prove remainders.count(remainder => remainder > own)
+    == remainders_of(council, rate).count(remainder => remainder > own)
   if remainders.count(remainder => remainder >= own) <= spare_places { return :wins }
   if remainders.count(remainder => remainder > own) < spare_places { :ties } else { :loses }
 }

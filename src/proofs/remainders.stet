@@ -1,0 +1,186 @@
+// Why counting remainders says how a branch fares under largest remainder.
+part of margins
+
+spec fn remainder_race(council: Council, rate: Rate) -> Race {
+  Race { method: :largest_remainder, size: council.size, branches: council.branches, rate }
+}
+
+spec fn remainders_of(council: Council, rate: Rate) -> [Int] {
+  council.branches.map(branch => exact_quota(branch, rate) % rate.members)
+}
+
+// The quotas, rounded up if their remainder is at least `cutoff`, and otherwise down.
+spec fn rounded(council: Council, rate: Rate, cutoff: Int) -> [Int] {
+  council.branches.map(branch => round(exact_quota(branch, rate), rate.members, cutoff))
+}
+
+spec fn round(quota: Int, unit: Int, cutoff: Int) -> Int {
+  if unit <= 0 { 0 } else { quota / unit + Int(quota % unit >= cutoff) }
+}
+
+proof fn rounding_fits(branch: Branch, rate: Rate, cutoff: Int) {
+  require not branch.has_minimum_above_cap() and 1 <= cutoff <= rate.members
+
+  spec quota = exact_quota(branch, rate)
+  spec places = round(quota, rate.members, cutoff)
+
+  claim branch.minimum <= places <= branch.ceiling()
+  claim cutoff - rate.members <= quota - places * rate.members < cutoff
+
+  prove branch.minimum * rate.members <= quota <= branch.ceiling() * rate.members
+  prove cutoff - rate.members <= quota - places * rate.members < cutoff
+}
+
+// Rounding every quota down leaves some spare places, and each that's rounded up takes one.
+proof fn rounding_adds_up(council: Council, rate: Rate, cutoff: Int) {
+  require quotas_add_up(council, rate)
+
+  spec remainders = remainders_of(council, rate)
+  spec spare_places = remainders.sum() / rate.members
+
+  claim rounded(council, rate, cutoff).sum()
+    == council.size - spare_places + remainders.count(remainder => remainder >= cutoff)
+  claim 0 <= spare_places <= remainders.count(remainder => remainder >= 1)
+
+  spec floors = council.branches.sum(branch => exact_quota(branch, rate) / rate.members)
+  splits_into_places(
+    council.branches.map(branch => exact_quota(branch, rate)),
+    rate.members,
+    cutoff,
+  )
+  prove remainders.sum() == (council.size - floors) * rate.members
+  prove spare_places == council.size - floors
+  prove every remainder in remainders { 0 <= remainder < rate.members }
+  sum_by_nonzero(remainders, rate.members)
+  prove 0 <= remainders.sum() <= remainders.count(remainder => remainder >= 1) * rate.members
+}
+
+proof fn sum_by_nonzero(amounts: [Int], most: Int) {
+  require every amount in amounts { 0 <= amount <= most }
+
+  claim 0 <= amounts.sum() <= amounts.count(amount => amount >= 1) * most
+
+  if amounts.size > 0 { sum_by_nonzero(amounts[..amounts.size - 1], most) }
+}
+
+proof fn splits_into_places(amounts: [Int], unit: Int, cutoff: Int) {
+  require unit > 0
+
+  claim amounts.sum()
+    == amounts.sum(amount => amount / unit) * unit + amounts.sum(amount => amount % unit)
+  claim amounts.sum(amount => round(amount, unit, cutoff))
+    == amounts.sum(amount => amount / unit) + amounts.count(amount => amount % unit >= cutoff)
+}
+
+// Rounds everyone else at `cutoff`. If that leaves a place to spare, the branch is ahead of
+// those with smaller remainders, and if not, it's behind the rest.
+proof fn rounding_decides(
+  council: Council,
+  rate: Rate,
+  at: Int,
+  held: Int,
+  cutoff: Int,
+  strictly: Bool,
+) {
+  require 1 <= cutoff <= rate.members and is_at_stake(council.branches, at, held)
+
+  spec race = remainder_race(council, rate)
+  spec own = exact_quota(council.branches[at], rate) - held * rate.members
+  spec places = rounded(council, rate, cutoff)
+  spec others = places.with_item_at(at, held)
+  spec is_spare = places.sum() - places[at] + held < council.size
+
+  claim if is_spare and own >= cutoff - Int(not strictly) { is_ahead(race, at, others, strictly) }
+  claim if not is_spare and own <= cutoff - Int(strictly) { is_behind(race, at, others, strictly) }
+
+  prove every i, branch in council.branches {
+    branch.minimum <= places[i] <= branch.ceiling()
+      and cutoff - rate.members <= exact_quota(branch, rate) - places[i] * rate.members < cutoff
+  } by {
+    rounding_fits(branch, rate, cutoff)
+  }
+}
+
+proof fn remainders_decide(
+  council: Council,
+  rate: Rate,
+  at: Int,
+  held: Int,
+  outcome: Outcome,
+  other: Allocation,
+) {
+  require quotas_add_up(council, rate) and is_at_stake(council.branches, at, held)
+
+  spec race = remainder_race(council, rate)
+  spec own = exact_quota(council.branches[at], rate) - held * rate.members
+  spec remainders = remainders_of(council, rate)
+  spec spare_places = remainders.sum() / rate.members
+  spec level_or_above = remainders.count(remainder => remainder >= own)
+  spec above = remainders.count(remainder => remainder > own)
+
+  require is_rerun(other, race, at)
+  require match outcome {
+    :wins => own >= rate.members or (own > 0 and level_or_above <= spare_places)
+    :ties => 0 < own < rate.members and above < spare_places < level_or_above
+    :loses => own <= 0 or (own < rate.members and above >= spare_places)
+  }
+
+  claim bears_out(other, at, council.branches[at].members, held, outcome)
+
+  // A remainder that's level with the branch's own is rounded up at `low`, and down at `high`.
+  spec low = min(max(own, 1), rate.members)
+  spec high = min(max(own + 1, 1), rate.members)
+  rounding_adds_up(council, rate, low)
+  rounding_adds_up(council, rate, high)
+  rounding_fits(council.branches[at], rate, low)
+  rounding_fits(council.branches[at], rate, high)
+  spec (generous, strict) = (rounded(council, rate, low), rounded(council, rate, high))
+  prove if own <= 0 {
+    strict[at] <= held and generous[at] <= held and strict.sum() >= council.size
+  }
+
+  prove if own >= rate.members { generous[at] > held and generous.sum() <= council.size }
+  prove if 0 < own < rate.members { generous[at] == held + 1 and strict[at] == held }
+  prove remainders.count(remainder => remainder > own)
+    == remainders.count(remainder => remainder >= own + 1)
+  rounding_decides(council, rate, at, held, low, outcome == :wins)
+  rounding_decides(council, rate, at, held, high, outcome == :loses)
+  standing_decides(
+    race,
+    at,
+    held,
+    generous.with_item_at(at, held),
+    strict.with_item_at(at, held),
+    outcome,
+    other,
+  )
+}
+
+// A tie takes both: the branch is neither behind nor ahead of all its rivals.
+proof fn standing_decides(
+  race: Race,
+  at: Int,
+  held: Int,
+  first: [Int],
+  second: [Int],
+  outcome: Outcome,
+  other: Allocation,
+) {
+  require is_sound(race)
+    and is_rerun(other, race, at)
+    and first.get(at) == held
+    and second.get(at) == held
+  require match outcome {
+    :wins => is_ahead(race, at, first, true)
+    :ties => is_behind(race, at, first, false) and is_ahead(race, at, second, false)
+    :loses => is_behind(race, at, second, true)
+  }
+
+  claim bears_out(other, at, race.branches[at].members, held, outcome)
+
+  spec added = other.council.branches[at].members - race.branches[at].members
+  if added >= 0 and outcome == :wins { standings.ahead_wins(race, at, first, true, other) }
+  if added >= 0 and outcome == :ties { standings.ahead_wins(race, at, second, false, other) }
+  if added <= 0 and outcome == :ties { standings.behind_loses(race, at, first, false, other) }
+  if added <= 0 and outcome == :loses { standings.behind_loses(race, at, second, true, other) }
+}
