@@ -2,14 +2,14 @@
 //
 // A search tries dozens of memberships for every branch, so it doesn't apportion the council again
 // for each. It only asks how that branch would fare in the contest for one place.
-part proofs/remainders
+part proofs/remainders, proofs/rivals
 
 import ./allocation { Allocation, at_best }
-import ./council { Branch, Council, Count }
+import ./council { Branch, Council, Count, differ_only_in_members }
 import ./methods { Method }
 import ./quotas { Rate, exact_quota, quotas_add_up }
-import ./standings { Race, is_ahead, is_behind, is_rerun, is_sound }
-import ./turns { Turn }
+import ./standings { Race, is_ahead, is_behind, is_rerun, is_sound, leads, race_of }
+import ./turns { Bid, Turn, is_earlier }
 
 // The smallest change in members that wins or loses the place outright. One member short of that,
 // the branch may be in a new tie for it.
@@ -93,7 +93,27 @@ spec fn bears_out(other: Allocation, at: Int, members: Int, held: Int, outcome: 
 }
 
 // How the branch would fare for the place after its first `held`, if it had this many members.
-fn outcome(allocation: Allocation, at: Size, members: Count, held: Count, rival: Turn) -> Outcome {
+fn outcome(allocation: Allocation, at: Size, members: Count, held: Count, rival: Rival) -> Outcome {
+  claim every other: Allocation {
+    if is_between(allocation, at, held, rival) and is_rerun(other, race_of(allocation), at) {
+      bears_out(other, at, members, held, result)
+    }
+  } by {
+    if members > 0 {
+      spec branch = Branch { ..allocation.council.branches[at], members }
+      place_is_at_stake(
+        allocation,
+        at,
+        held,
+        rival,
+        allocation.council.branches.with_item_at(at, branch),
+      )
+      if allocation.method != :largest_remainder {
+        rival_decides(allocation, at, branch, held, rival, result, other)
+      }
+    }
+  }
+
   if members == 0 { return :loses }
   if allocation.method == :largest_remainder {
     changed = allocation.council.with_members(at, members) else panic("the search stays in range")
@@ -102,7 +122,7 @@ fn outcome(allocation: Allocation, at: Size, members: Count, held: Count, rival:
 
   // Under a divisor method the others' turns don't move, so only the nearest rival matters.
   branch = Branch { ..allocation.council.branches[at], members }
-  order = Turn.of(allocation.method, allocation.rate, branch, held).compare(rival)
+  order = Turn.of(allocation.method, allocation.rate, branch, held).compare(rival.turn)
   if order < 0 { :wins } else if order == 0 { :ties } else { :loses }
 }
 
@@ -134,7 +154,13 @@ fn outcome_by_remainders(council: Council, rate: Rate, at: Size, held: Count) ->
   if remainders.count(remainder => remainder > own) < spare_places { :ties } else { :loses }
 }
 
-data Rival { at: Size, turn: Turn }
+// A branch's turn for the place after its first `held`.
+data Rival { at: Size, held: Count, turn: Turn }
+
+fn Rival.of(allocation: Allocation, at: Size, held: Count) -> Rival {
+  branch = allocation.council.branches[at]
+  Rival { at, held, turn: Turn.of(allocation.method, allocation.rate, branch, held) }
+}
 
 // A tied branch is in both lists, with its turn for the tied place.
 data Rivals {
@@ -146,19 +172,8 @@ fn Rivals.of(allocation: Allocation) -> Rivals {
   var holders = List<Rival>(), challengers = List<Rival>()
   for at, branch in allocation.council.branches {
     share = allocation.shares[at]
-    if share.most() > branch.minimum {
-      holders.push(Rival {
-        at,
-        turn: Turn.of(allocation.method, allocation.rate, branch, share.most() - 1),
-      })
-    }
-
-    if share.places < branch.ceiling() {
-      challengers.push(Rival {
-        at,
-        turn: Turn.of(allocation.method, allocation.rate, branch, share.places),
-      })
-    }
+    if share.most() > branch.minimum { holders.push(Rival.of(allocation, at, share.most() - 1)) }
+    if share.places < branch.ceiling() { challengers.push(Rival.of(allocation, at, share.places)) }
   }
 
   holders.sort_with((a, b) => a.turn.compare(b.turn) > 0)
@@ -166,6 +181,4 @@ fn Rivals.of(allocation: Allocation) -> Rivals {
   Rivals { holders, challengers }
 }
 
-fn first_other(rivals: [Rival], at: Size) -> Turn? {
-  rivals.first_where(rival => rival.at != at)?.turn
-}
+fn first_other(rivals: [Rival], at: Size) -> Rival? { rivals.first_where(rival => rival.at != at) }

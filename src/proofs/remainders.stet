@@ -149,38 +149,36 @@ proof fn remainders_decide(
     race,
     at,
     held,
-    generous.with_item_at(at, held),
-    strict.with_item_at(at, held),
+    (if outcome == :wins { generous } else { strict }).with_item_at(at, held),
+    (if outcome == :loses { strict } else { generous }).with_item_at(at, held),
     outcome,
     other,
   )
 }
 
-// A tie takes both: the branch is neither behind nor ahead of all its rivals.
+// `ahead` and `behind` are what the others hold in each argument. A tie takes both.
 proof fn standing_decides(
   race: Race,
   at: Int,
   held: Int,
-  first: [Int],
-  second: [Int],
+  ahead: [Int],
+  behind: [Int],
   outcome: Outcome,
   other: Allocation,
 ) {
-  require is_sound(race)
-    and is_rerun(other, race, at)
-    and first.get(at) == held
-    and second.get(at) == held
-  require match outcome {
-    :wins => is_ahead(race, at, first, true)
-    :ties => is_behind(race, at, first, false) and is_ahead(race, at, second, false)
-    :loses => is_behind(race, at, second, true)
-  }
+  require is_sound(race) and is_rerun(other, race, at)
+  require outcome == :loses or (is_ahead(race, at, ahead, outcome == :wins) and ahead[at] == held)
+  require outcome == :wins
+    or (is_behind(race, at, behind, outcome == :loses) and behind[at] == held)
 
   claim bears_out(other, at, race.branches[at].members, held, outcome)
 
   spec added = other.council.branches[at].members - race.branches[at].members
-  if added >= 0 and outcome == :wins { standings.ahead_wins(race, at, first, true, other) }
-  if added >= 0 and outcome == :ties { standings.ahead_wins(race, at, second, false, other) }
-  if added <= 0 and outcome == :ties { standings.behind_loses(race, at, first, false, other) }
-  if added <= 0 and outcome == :loses { standings.behind_loses(race, at, second, true, other) }
+  if added >= 0 and outcome != :loses {
+    standings.ahead_wins(race, at, ahead, outcome == :wins, other)
+  }
+
+  if added <= 0 and outcome != :wins {
+    standings.behind_loses(race, at, behind, outcome == :loses, other)
+  }
 }

@@ -1,0 +1,260 @@
+// Why one rival says how a branch fares under a divisor method.
+part of margins
+
+spec fn bid_of(allocation: Allocation, at: Int, held: Int) -> Bid {
+  require 0 <= at < allocation.shares.size
+
+  Bid { branch: allocation.council.branches[at], held }
+}
+
+spec fn can_lose(allocation: Allocation, at: Int) -> Bool {
+  0 <= at < allocation.shares.size
+    and at_best(allocation.shares[at]) > allocation.council.branches[at].minimum
+}
+
+spec fn has_room(allocation: Allocation, at: Int) -> Bool {
+  0 <= at < allocation.shares.size
+    and allocation.shares[at].places < allocation.council.branches[at].ceiling()
+}
+
+spec fn has_true_turn(allocation: Allocation, rival: Rival) -> Bool {
+  rival.at < allocation.shares.size
+    and allocation.council.branches[rival.at].members > 0
+    and rival.turn == Turn.of(
+      allocation.method,
+      allocation.rate,
+      allocation.council.branches[rival.at],
+      rival.held,
+    )
+}
+
+spec fn is_holder(allocation: Allocation, rival: Rival) -> Bool {
+  has_true_turn(allocation, rival)
+    and can_lose(allocation, rival.at)
+    and rival.held == at_best(allocation.shares[rival.at]) - 1
+}
+
+spec fn is_challenger(allocation: Allocation, rival: Rival) -> Bool {
+  has_true_turn(allocation, rival)
+    and has_room(allocation, rival.at)
+    and rival.held == allocation.shares[rival.at].places
+}
+
+// Whether the rival has the weakest hold on a place, of all the branches but the one at `at`.
+spec fn is_weakest_holder(allocation: Allocation, at: Int, rival: Rival) -> Bool {
+  is_holder(allocation, rival) and rival.at != at and every i, share in allocation.shares {
+    if i != at and can_lose(allocation, i) {
+      leads(
+        race_of(allocation),
+        bid_of(allocation, i, at_best(share) - 1),
+        bid_of(allocation, rival.at, rival.held),
+        false,
+      )
+    }
+  }
+}
+
+// Whether the rival has the best claim to another place, of all the branches but the one at `at`.
+spec fn is_strongest_challenger(allocation: Allocation, at: Int, rival: Rival) -> Bool {
+  is_challenger(allocation, rival) and rival.at != at and every i, share in allocation.shares {
+    if i != at and has_room(allocation, i) {
+      leads(
+        race_of(allocation),
+        bid_of(allocation, rival.at, rival.held),
+        bid_of(allocation, i, share.places),
+        false,
+      )
+    }
+  }
+}
+
+// Whether the place after the branch's first `held` is between it and this rival.
+spec fn is_between(allocation: Allocation, at: Int, held: Int, rival: Rival) -> Bool {
+  if not (0 <= at < allocation.shares.size) { return false }
+  share = allocation.shares[at]
+  is_gain = held == share.places
+    and allocation.council.branches[at].cap != held
+    and is_weakest_holder(allocation, at, rival)
+  is_loss = held == at_best(share) - 1
+    and can_lose(allocation, at)
+    and is_strongest_challenger(allocation, at, rival)
+  is_gain or is_loss
+}
+
+proof fn place_is_at_stake(
+  allocation: Allocation,
+  at: Int,
+  held: Int,
+  rival: Rival,
+  branches: [Branch],
+) {
+  require is_between(allocation, at, held, rival)
+  require differ_only_in_members(allocation.council.branches, branches, at)
+    and branches[at].members > 0
+
+  claim is_at_stake(branches, at, held)
+
+  standings.within_limits(allocation, at)
+  standings.within_limits(allocation, rival.at)
+  spec certain = standings.certain_places(allocation)
+  prove certain[at] + certain[rival.at] <= certain.sum()
+}
+
+// What the others hold if the branch has the place. The rival gives one up, unless a tie has left
+// one open.
+spec fn others_if_won(allocation: Allocation, at: Int, held: Int, rival: Rival) -> [Int] {
+  require 0 <= at < allocation.shares.size and rival.at < allocation.shares.size
+
+  places = standings.certain_places(allocation).with_item_at(at, held)
+  if places.sum() < allocation.council.size {
+    places
+  } else {
+    places.with_item_at(rival.at, rival.held)
+  }
+}
+
+// What the others may hold if the branch doesn't have the place.
+spec fn others_if_lost(allocation: Allocation, at: Int, held: Int, rival: Rival) -> [Int] {
+  require 0 <= at < allocation.shares.size and rival.at < allocation.shares.size
+
+  places = standings.possible_places(allocation).with_item_at(at, held)
+  if places.sum() >= allocation.council.size {
+    places
+  } else {
+    places.with_item_at(rival.at, rival.held + 1)
+  }
+}
+
+proof fn passing_the_rival(
+  allocation: Allocation,
+  at: Int,
+  held: Int,
+  rival: Rival,
+  branches: [Branch],
+  strictly: Bool,
+) {
+  require allocation.method != :largest_remainder and is_between(allocation, at, held, rival)
+  require differ_only_in_members(allocation.council.branches, branches, at)
+    and branches[at].members > 0
+
+  spec race = Race { ..race_of(allocation), branches }
+  spec (own, nearest) =
+    (Bid { branch: branches[at], held }, bid_of(allocation, rival.at, rival.held))
+  spec others = others_if_won(allocation, at, held, rival)
+
+  require leads(race, own, nearest, strictly)
+
+  claim is_ahead(race, at, others, strictly) and others[at] == held
+
+  place_is_at_stake(allocation, at, held, rival, branches)
+  standings.within_limits(allocation, at)
+  standings.within_limits(allocation, rival.at)
+  prove others.sum() < race.size
+  prove every i, branch in branches {
+    if i != at and others[i] < branch.ceiling() {
+      leads(race, own, Bid { branch, held: others[i] }, strictly)
+    }
+  } by {
+    spec bid = Bid { branch, held: others[i] }
+    if bid != nearest {
+      if is_weakest_holder(allocation, at, rival) {
+        standings.winners_lead(allocation, rival.at, rival.held, i, others[i])
+      }
+
+      prove leads(race, nearest, bid, false)
+      turns.ranks_in_order(race.method, race.rate, own, bid, nearest)
+      turns.ranks_in_order(race.method, race.rate, bid, nearest, own)
+    }
+  }
+}
+
+proof fn trailing_the_rival(
+  allocation: Allocation,
+  at: Int,
+  held: Int,
+  rival: Rival,
+  branches: [Branch],
+  strictly: Bool,
+) {
+  require allocation.method != :largest_remainder and is_between(allocation, at, held, rival)
+  require differ_only_in_members(allocation.council.branches, branches, at)
+    and branches[at].members > 0
+
+  spec race = Race { ..race_of(allocation), branches }
+  spec (own, nearest) =
+    (Bid { branch: branches[at], held }, bid_of(allocation, rival.at, rival.held))
+  spec others = others_if_lost(allocation, at, held, rival)
+
+  require leads(race, nearest, own, strictly)
+
+  claim is_behind(race, at, others, strictly) and others[at] == held
+
+  place_is_at_stake(allocation, at, held, rival, branches)
+  standings.within_limits(allocation, at)
+  standings.within_limits(allocation, rival.at)
+  prove others.sum() >= race.size
+  prove every i, branch in branches { i == at or others[i] <= branch.ceiling() } by {
+    standings.within_limits(allocation, i)
+  }
+
+  prove every i, branch in branches {
+    if i != at and others[i] > branch.minimum {
+      leads(race, Bid { branch, held: others[i] - 1 }, own, strictly)
+    }
+  } by {
+    spec bid = Bid { branch, held: others[i] - 1 }
+    if bid != nearest {
+      if is_strongest_challenger(allocation, at, rival) {
+        standings.winners_lead(allocation, i, others[i] - 1, rival.at, rival.held)
+      }
+
+      prove leads(race, bid, nearest, false)
+      turns.ranks_in_order(race.method, race.rate, nearest, bid, own)
+      turns.ranks_in_order(race.method, race.rate, own, nearest, bid)
+    }
+  }
+}
+
+proof fn rival_decides(
+  allocation: Allocation,
+  at: Int,
+  branch: Branch,
+  held: Count,
+  rival: Rival,
+  outcome: Outcome,
+  other: Allocation,
+) {
+  require allocation.method != :largest_remainder and is_between(allocation, at, held, rival)
+  require branch == Branch { ..allocation.council.branches[at], members: branch.members }
+    and branch.members > 0
+  require is_rerun(other, race_of(allocation), at)
+
+  spec turn = Turn.of(allocation.method, allocation.rate, branch, held)
+
+  require (outcome == :wins) == is_earlier(turn, rival.turn)
+  require (outcome == :loses) == is_earlier(rival.turn, turn)
+
+  claim bears_out(other, at, branch.members, held, outcome)
+
+  spec branches = allocation.council.branches.with_item_at(at, branch)
+  spec race = Race { ..race_of(allocation), branches }
+  turns.better_claims_go_first(race.method, race.rate, branch, held, branches[rival.at], rival.held)
+  turns.better_claims_go_first(race.method, race.rate, branches[rival.at], rival.held, branch, held)
+  if outcome != :loses {
+    passing_the_rival(allocation, at, held, rival, branches, outcome == :wins)
+  }
+
+  if outcome != :wins {
+    trailing_the_rival(allocation, at, held, rival, branches, outcome == :loses)
+  }
+
+  standing_decides(
+    race,
+    at,
+    held,
+    others_if_won(allocation, at, held, rival),
+    others_if_lost(allocation, at, held, rival),
+    outcome,
+    other,
+  )
+}
