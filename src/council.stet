@@ -94,8 +94,23 @@ pub fn Council.new(size: Count, take branches: List<Branch>) -> Council {
 
 pub fn Council.members(self) -> Count { @branches.sum(branch => branch.members) }
 
+// Whether the council would still be accepted if one branch had this many members.
+pub spec fn can_have(council: Council, at: Int, members: Int) -> Bool {
+  if not (0 <= at < council.branches.size and 0 <= members <= Int.max_value()) { return false }
+  branches = council.branches.with_item_at(at, Branch { ..council.branches[at], members })
+  branches.sum(branch => branch.members) <= Int.max_value()
+    and council.size <= branches.sum(branch => branch.ceiling())
+}
+
 // The council with one branch's membership changed, or none if it would then be refused.
 pub fn Council.with_members(self, at: Size, members: Count) -> Council? {
+  claim (result is not none) == can_have(self, at, members)
+  claim if result is some(changed) {
+    changed.size == @size
+      and differ_only_in_members(@branches, changed.branches, at)
+      and changed.branches[at].members == members
+  }
+
   var branches = @branches
   branches[at].members = members
   Council(@size, branches) catch _ { none }

@@ -2,13 +2,14 @@
 //
 // A search tries dozens of memberships for every branch, so it doesn't apportion the council again
 // for each. It only asks how that branch would fare in the contest for one place.
-part proofs/remainders, proofs/rivals
+part proofs/remainders, proofs/rivals, proofs/search
 
 import ./allocation { Allocation, at_best }
-import ./council { Branch, Council, Count, differ_only_in_members }
-import ./methods { Method }
+import ./council { Branch, Council, Count, can_have, differ_only_in_members }
+import ./methods { Method, Share }
 import ./quotas { Rate, exact_quota, quotas_add_up }
 import ./standings { Race, is_ahead, is_behind, is_rerun, is_sound, leads, race_of }
+import ./totals
 import ./turns { Bid, Turn, is_earlier }
 
 // The smallest change in members that wins or loses the place outright. One member short of that,
@@ -20,8 +21,60 @@ pub data Margins { to_gain: Margin?, to_lose: Margin? }
 
 type Outcome = wins | ties | loses
 
+// **A branch gains a place with that many more members, or any more, and with no fewer.** If
+// there's no margin, no membership would do it. `other` is any answer that would pass the check.
+pub spec fn is_true_gain(allocation: Allocation, at: Int, margin: Margin?) -> Bool {
+  if not (0 <= at < allocation.shares.size) { return false }
+  members = allocation.council.branches[at].members
+  held = allocation.shares[at].places
+  is_reachable = if margin is some(gain) {
+    gain.members > 0 and can_have(allocation.council, at, members + gain.members)
+  }
+
+  is_reachable and every other: Allocation {
+    if is_rerun(other, race_of(allocation), at) {
+      added = other.council.branches[at].members - members
+      (other.shares[at].places > held) == (margin is some(gain) and added >= gain.members)
+        and marks_tie(margin, added, held, other.shares[at])
+    }
+  }
+}
+
+// **The same for losing one.**
+pub spec fn is_true_loss(allocation: Allocation, at: Int, margin: Margin?) -> Bool {
+  if not (0 <= at < allocation.shares.size) { return false }
+  members = allocation.council.branches[at].members
+  held = at_best(allocation.shares[at]) - 1
+  is_reachable = if margin is some(loss) {
+    loss.members > 0 and can_have(allocation.council, at, members - loss.members)
+  }
+
+  is_reachable and every other: Allocation {
+    if is_rerun(other, race_of(allocation), at) {
+      lost = members - other.council.branches[at].members
+      (at_best(other.shares[at]) <= held) == (margin is some(loss) and lost >= loss.members)
+        and marks_tie(margin, lost, held, other.shares[at])
+    }
+  }
+}
+
+// A margin is marked just if a change of one member less leaves the branch tied for that place.
+spec fn marks_tie(margin: Margin?, change: Int, held: Int, share: Share) -> Bool {
+  if margin is some(found) and change == found.members - 1 {
+    found.passes_tie == (change > 0 and share.places == held and share.is_tied)
+  }
+}
+
+pub spec fn are_true_margins(allocation: Allocation, all_margins: [Margins]) -> Bool {
+  all_margins.size == allocation.shares.size and every at, margins in all_margins {
+    is_true_gain(allocation, at, margins.to_gain) and is_true_loss(allocation, at, margins.to_lose)
+  }
+}
+
 // Returns the margins of each of the council's branches.
 pub fn of(allocation: Allocation) -> List<Margins> {
+  claim are_true_margins(allocation, result)
+
   rivals = Rivals.of(allocation)
   List.filled_by(allocation.shares.size, at => Margins {
     to_gain: to_gain(allocation, rivals, at),
@@ -30,16 +83,26 @@ pub fn of(allocation: Allocation) -> List<Margins> {
 }
 
 fn to_gain(allocation: Allocation, rivals: Rivals, at: Size) -> Margin? {
+  proved require are_rivals(allocation, rivals) and at < allocation.shares.size
+  claim is_true_gain(allocation, at, result)
+
+  proof gains_are_in_range(allocation, at)
+  proof first_holder_is_weakest(allocation, rivals.holders, at)
   branch = allocation.council.branches[at]
   held = allocation.shares[at].places
   if branch.cap == held { return none }
 
   rival = try first_other(rivals.holders, at)
   countable = Int.max_value() - allocation.council.members()
-  margin_to(:wins, countable, added => outcome(allocation, at, branch.members + added, held, rival))
+  margin_to(:wins, countable, allocation, at, held, rival)
 }
 
 fn to_lose(allocation: Allocation, rivals: Rivals, at: Size) -> Margin? {
+  proved require are_rivals(allocation, rivals) and at < allocation.shares.size
+  claim is_true_loss(allocation, at, result)
+
+  proof losses_are_in_range(allocation, at)
+  proof first_challenger_is_strongest(allocation, rivals.challengers, at)
   branch = allocation.council.branches[at]
   held = allocation.shares[at].most() - 1
   if held < branch.minimum { return none }
@@ -47,30 +110,69 @@ fn to_lose(allocation: Allocation, rivals: Rivals, at: Size) -> Margin? {
   rival = try first_other(rivals.challengers, at)
   can_empty = allocation.council.with_members(at, 0) is not none
   most_lost = if can_empty { branch.members } else { branch.members - 1 }
-  margin_to(:loses, most_lost, lost => outcome(allocation, at, branch.members - lost, held, rival))
+  margin_to(:loses, most_lost, allocation, at, held, rival)
 }
 
-fn margin_to(goal: Outcome, limit: Count, outcome_after: fn(Count) -> Outcome) -> Margin? {
-  members = try first_change(limit, change => outcome_after(change) == goal)
-  Margin { members, passes_tie: members > 1 and outcome_after(members - 1) == :ties }
-}
-
-// Returns the first change from 1 to `limit` that's enough, given that all larger ones are too.
-// It doubles before it bisects, since most margins are tiny beside the limit.
-fn first_change(limit: Count, is_enough: fn(Count) -> Bool) -> Count? {
-  claim (result is none) == (limit == 0 or not is_enough(limit))
-  claim if result is some(change) {
-    1 <= change <= limit and is_enough(change) and (change == 1 or not is_enough(change - 1))
+// Finds the smallest change from 1 to `limit` that's enough: a gain of members if the goal is to
+// win, and otherwise a loss. It doubles before it bisects, since most margins are tiny beside the
+// limit.
+fn margin_to(
+  goal: Outcome,
+  limit: Count,
+  allocation: Allocation,
+  at: Size,
+  held: Count,
+  rival: Rival,
+) -> Margin? {
+  proved require goal != :ties and is_between(allocation, at, held, rival)
+  claim if result is some(margin) {
+    1 <= margin.members <= limit and not (margin.members == 1 and margin.passes_tie)
   }
 
-  if limit == 0 or not is_enough(limit) { return none }
-  var too_small = 0, enough = limit
+  claim every other: Allocation {
+    if is_rerun(other, race_of(allocation), at) {
+      added = other.council.branches[at].members - allocation.council.branches[at].members
+      change = if goal == :wins { added } else { -added }
+      share = other.shares[at]
+      is_enough = if goal == :wins { share.places > held } else { at_best(share) <= held }
+      if 0 < change <= limit {
+        is_enough == (result is some(margin) and change >= margin.members)
+          and marks_tie(result, change, held, share)
+      }
+    }
+  }
+
+  now = allocation.council.branches[at].members
+  step = if goal == :wins { 1 } else { -1 }
+  if limit == 0 or outcome(allocation, at, now + step * limit, held, rival) != goal { return none }
+
+  var too_small = 0, enough = limit, passes_tie = false
   while enough - too_small > 1 {
+    invariant 0 <= too_small < enough <= limit
+    invariant always_holds(allocation, at, now + step * enough, held, goal)
+    invariant if too_small == 0 {
+      not passes_tie
+    } else {
+      always_holds(
+        allocation,
+        at,
+        now + step * too_small,
+        held,
+        if passes_tie { :ties } else if goal == :wins { :loses } else { :wins },
+      )
+    }
+
     change = too_small + min(too_small + 1, (enough - too_small) / 2)
-    if is_enough(change) { enough = change } else { too_small = change }
+    found = outcome(allocation, at, now + step * change, held, rival)
+    if found == goal {
+      enough = change
+    } else {
+      too_small = change
+      passes_tie = found == :ties
+    }
   }
 
-  enough
+  Margin { members: enough, passes_tie }
 }
 
 // Whether the branch may compete for the place after its first `held`.
@@ -89,6 +191,18 @@ spec fn bears_out(other: Allocation, at: Int, members: Int, held: Int, outcome: 
     :wins => if added >= 0 { has_won }
     :ties => (if added >= 0 { not has_lost }) and (if added <= 0 { not has_won })
     :loses => if added <= 0 { has_lost }
+  }
+}
+
+spec fn always_holds(
+  allocation: Allocation,
+  at: Int,
+  members: Int,
+  held: Int,
+  outcome: Outcome,
+) -> Bool {
+  every other: Allocation {
+    if is_rerun(other, race_of(allocation), at) { bears_out(other, at, members, held, outcome) }
   }
 }
 
@@ -169,16 +283,42 @@ data Rivals {
 }
 
 fn Rivals.of(allocation: Allocation) -> Rivals {
+  claim are_rivals(allocation, result)
+
   var holders = List<Rival>(), challengers = List<Rival>()
   for at, branch in allocation.council.branches {
+    invariant every rival in holders { is_holder(allocation, rival) }
+    invariant every rival in challengers { is_challenger(allocation, rival) }
+    invariant every i in 0..at {
+      if can_lose(allocation, i) { holders.any(rival => rival.at == i) }
+    }
+
+    invariant every i in 0..at {
+      if has_room(allocation, i) { challengers.any(rival => rival.at == i) }
+    }
+
     share = allocation.shares[at]
     if share.most() > branch.minimum { holders.push(Rival.of(allocation, at, share.most() - 1)) }
     if share.places < branch.ceiling() { challengers.push(Rival.of(allocation, at, share.places)) }
   }
 
-  holders.sort_with((a, b) => a.turn.compare(b.turn) > 0)
-  challengers.sort_with((a, b) => a.turn.compare(b.turn) < 0)
-  Rivals { holders, challengers }
+  Rivals { holders: in_turn(holders).reversed(), challengers: in_turn(challengers) }
+}
+
+fn in_turn(take rivals: List<Rival>) -> List<Rival> {
+  claim is_permutation(result, old rivals)
+  claim every i in 0..result.size {
+    every j in 0..i { not is_earlier(result[i].turn, result[j].turn) }
+  }
+
+  prove every a in rivals {
+    every b in rivals { a.turn.compare(b.turn) returns _ }
+  }
+
+  prove is_strict_weak_order(rivals, (a, b) => is_earlier(a.turn, b.turn))
+  prove is_strict_weak_order(rivals, (a, b) => a.turn.compare(b.turn) < 0)
+  rivals.sort_with((a, b) => a.turn.compare(b.turn) < 0)
+  rivals
 }
 
 fn first_other(rivals: [Rival], at: Size) -> Rival? { rivals.first_where(rival => rival.at != at) }

@@ -258,3 +258,100 @@ proof fn rival_decides(
     other,
   )
 }
+
+spec fn are_rivals(allocation: Allocation, rivals: Rivals) -> Bool {
+  are_holders(allocation, rivals.holders) and are_challengers(allocation, rivals.challengers)
+}
+
+spec fn are_holders(allocation: Allocation, holders: [Rival]) -> Bool {
+  (every rival in holders { is_holder(allocation, rival) })
+    and (every at in 0..allocation.shares.size {
+      if can_lose(allocation, at) { holders.any(rival => rival.at == at) }
+    })
+    and every i in 0..holders.size {
+      every j in 0..i { not is_earlier(holders[j].turn, holders[i].turn) }
+    }
+}
+
+spec fn are_challengers(allocation: Allocation, challengers: [Rival]) -> Bool {
+  (every rival in challengers { is_challenger(allocation, rival) })
+    and (every at in 0..allocation.shares.size {
+      if has_room(allocation, at) { challengers.any(rival => rival.at == at) }
+    })
+    and every i in 0..challengers.size {
+      every j in 0..i { not is_earlier(challengers[i].turn, challengers[j].turn) }
+    }
+}
+
+proof fn first_holder_is_weakest(allocation: Allocation, holders: [Rival], at: Int) {
+  require are_holders(allocation, holders)
+
+  spec first = holders.first_where(rival => rival.at != at)
+
+  claim if first is some(rival) { is_weakest_holder(allocation, at, rival) }
+  claim if first is none {
+    every i in 0..allocation.shares.size { i == at or not can_lose(allocation, i) }
+  }
+
+  if first is some(rival) {
+    prove every other in holders {
+      if other.at != at {
+        leads(
+          race_of(allocation),
+          bid_of(allocation, other.at, other.held),
+          bid_of(allocation, rival.at, rival.held),
+          false,
+        )
+      }
+    } by {
+      turns_follow_claims(allocation, rival, other)
+    }
+  }
+}
+
+proof fn first_challenger_is_strongest(allocation: Allocation, challengers: [Rival], at: Int) {
+  require are_challengers(allocation, challengers)
+
+  spec first = challengers.first_where(rival => rival.at != at)
+
+  claim if first is some(rival) { is_strongest_challenger(allocation, at, rival) }
+  claim if first is none {
+    every i in 0..allocation.shares.size { i == at or not has_room(allocation, i) }
+  }
+
+  if first is some(rival) {
+    prove every other in challengers {
+      if other.at != at {
+        leads(
+          race_of(allocation),
+          bid_of(allocation, rival.at, rival.held),
+          bid_of(allocation, other.at, other.held),
+          false,
+        )
+      }
+    } by {
+      turns_follow_claims(allocation, other, rival)
+    }
+  }
+}
+
+proof fn turns_follow_claims(allocation: Allocation, a: Rival, b: Rival) {
+  require has_true_turn(allocation, a) and has_true_turn(allocation, b)
+
+  claim is_earlier(a.turn, b.turn) == leads(
+    race_of(allocation),
+    bid_of(allocation, a.at, a.held),
+    bid_of(allocation, b.at, b.held),
+    true,
+  )
+
+  spec branches = allocation.council.branches
+  turns.better_claims_go_first(
+    allocation.method,
+    allocation.rate,
+    branches[a.at],
+    a.held,
+    branches[b.at],
+    b.held,
+  )
+}

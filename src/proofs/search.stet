@@ -1,0 +1,74 @@
+// Why no margin lies outside the range that's searched.
+part of margins
+
+// A gain takes more members, as many as can be counted, and another branch with a place to lose.
+proof fn gains_are_in_range(allocation: Allocation, at: Size) {
+  require at < allocation.shares.size
+
+  spec branches = allocation.council.branches
+  spec has_holder = any i in 0..branches.size { i != at and can_lose(allocation, i) }
+
+  claim every other: Allocation {
+    if is_rerun(other, race_of(allocation), at) {
+      added = other.council.branches[at].members - branches[at].members
+      added <= Int.max_value() - branches.sum(branch => branch.members)
+        and if other.shares[at].places > allocation.shares[at].places { added > 0 and has_holder }
+    }
+  } by {
+    prove other.council.branches == branches.with_item_at(at, other.council.branches[at])
+    if other.council.branches[at].members <= branches[at].members {
+      standings.members_never_hurt(other, allocation, at)
+    }
+
+    if not has_holder {
+      standings.within_limits(allocation, at)
+      totals.compare_others(
+        standings.possible_places(allocation),
+        standings.certain_places(other),
+        at,
+      )
+    }
+  }
+}
+
+// A loss takes fewer members, but enough to fill the council, and another branch with room.
+proof fn losses_are_in_range(allocation: Allocation, at: Size) {
+  require at < allocation.shares.size
+
+  spec branches = allocation.council.branches
+  spec has_challenger = any i in 0..branches.size { i != at and has_room(allocation, i) }
+
+  claim every other: Allocation {
+    if is_rerun(other, race_of(allocation), at) {
+      members = other.council.branches[at].members
+      can_have(allocation.council, at, members)
+        and if at_best(other.shares[at]) < at_best(allocation.shares[at]) {
+          members < branches[at].members and has_challenger
+        }
+    }
+  } by {
+    prove other.council.branches == branches.with_item_at(at, other.council.branches[at])
+    if other.council.branches[at].members >= branches[at].members {
+      standings.members_never_hurt(allocation, other, at)
+    }
+
+    if not has_challenger { keeps_unwanted_places(allocation, at, other) }
+  }
+}
+
+proof fn keeps_unwanted_places(allocation: Allocation, at: Size, other: Allocation) {
+  require is_rerun(other, race_of(allocation), at)
+  require every i in 0..allocation.shares.size { i == at or not has_room(allocation, i) }
+
+  claim at_best(other.shares[at]) >= at_best(allocation.shares[at])
+
+  standings.within_limits(allocation, at)
+  standings.within_limits(other, at)
+  spec (possible, certain) =
+    (standings.possible_places(other), standings.certain_places(allocation))
+  prove every i in 0..certain.size { i == at or possible[i] <= certain[i] } by {
+    standings.within_limits(other, i)
+  }
+
+  totals.compare_others(possible, certain, at)
+}
