@@ -109,3 +109,51 @@ test "at any size, Python moves the place at the margin and no sooner" (
     }
   }
 }
+
+// More members never hurt, so it's enough to try the most and the fewest that would be accepted.
+fn check_nevers(council: Council, method: Method) {
+  allocation = Allocation.of(council, method)
+  for at, found in of(allocation) {
+    now = allocation.shares[at]
+    if found.to_gain is none {
+      most = Int.max_value() - council.members() + council.branches[at].members
+      expect share_with(allocation, at, most).places == now.places
+    }
+
+    if found.to_lose is none {
+      fewest = if council.with_members(at, 0) is none { 1 } else { 0 }
+      expect share_with(allocation, at, fewest).most() == now.most()
+    }
+  }
+}
+
+test "at any size, Python doesn't move a place that never moves" (
+  large: LargeCouncil,
+  method: Method,
+) {
+  check_nevers(large.build(), method)
+}
+
+test "a gain is never only once it would take more members than can be counted" {
+  // B passes A with 3 more members, and there's room for just that many.
+  method = each(Method.all)
+  half = 1 << 62
+  expect margins(method, Council(1, unlimited([half - 1, half - 3])))[1].to_gain == past_tie(3)
+
+  // With one more, it could only draw level.
+  crowded = Council(1, unlimited([half - 1, half - 3, 1]))
+  expect margins(method, crowded)[1].to_gain is none
+  check_nevers(crowded, method)
+}
+
+test "a branch can't lose its last member if that would leave the council unfilled" {
+  // A and B are tied for the third place. With a cap of 2, B can't take A's first place as well.
+  method = each(Method.all)
+  small = Branch { name: "B", members: 1, cap: 2 }
+  needed = Council(3, unlimited([1]) + [small])
+  expect margins(method, needed)[0].to_lose is none
+  check_nevers(needed, method)
+
+  spare = Council(3, unlimited([1]) + [Branch { ..small, cap: 3 }])
+  expect margins(method, spare)[0].to_lose == clear(1)
+}
