@@ -11,15 +11,21 @@
   larger branches get them, and only branches of equal size tie.
 - **Does a tie refuse the allocation?** Here it doesn't. The other places are awarded, the tied ones
   are shown as open, and the command exits with 0.
+- **Is it a contest if one branch's members move a place between two others?** Largest remainder
+  allows that. With 50, 5 and 9 members and 3 places, if the 5 fall to 2, the 9 lose their place to
+  the 50. Here a contest is a branch winning or losing a place by its own members, so that change
+  isn't listed, though it's smaller than two that are.
 
 ## Rules that must always hold
 1. Every allocation adds up to the council's size, however its tie is settled.
 2. No branch gets less than its minimum or more than its cap.
-3. A council is refused only when no allocation could fit it, and the refusal says why.
+3. A council is refused only when no allocation could fit it, and the refusal truly says why.
 4. No branch is given a place while another has a better claim to it under that method.
 5. An exact tie is reported, and the order of the file never changes who gets what.
 6. A branch that's told it is N members from gaining or losing a place does so at N, and no sooner.
-7. Every branch that would lose out in a council one place larger is named.
+   One that's told `never` never does.
+7. Every branch that would lose out in a council one place larger is named, once, and no other is.
+8. The closest contests are the smallest margins, and each one really moves a place.
 
 ## Other rules
 - A branch with no members gets its minimum and no more, even if that leaves the council unfilled
@@ -30,7 +36,8 @@
 - A margin is `never` if no membership that the command would accept moves the place. The memberships
   have to total less than 2^63, and a branch can't lose its last member if that would leave the
   council unfilled.
-- Equally close contests are listed in the branches' order, and any that don't fit are counted.
+- Equally close contests are listed in the branches' order, with a gain before a loss, and any that
+  don't fit are counted.
 - In a larger council, a branch loses out if its certain places fall, or the most that it could get
   does. If the caps leave no room for a larger council, the report says so.
 - An unknown column is refused, so that a misspelled `cap` isn't ignored. So is a branch that's listed

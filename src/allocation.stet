@@ -99,16 +99,20 @@ pub spec fn are_true_moves(moves: [Move], before: Allocation, after: Allocation)
     }
 }
 
+// Whether those are also just the branches whose shares differ.
+pub spec fn are_all_moves(moves: [Move], before: Allocation, after: Allocation) -> Bool {
+  are_true_moves(moves, before, after)
+    and (every move in moves { move.before != move.after })
+    and before.shares.size == after.shares.size
+    and every at in 0..before.shares.size {
+      if before.shares[at] != after.shares[at] { moves.any(move => move.at == at) }
+    }
+}
+
 pub fn Allocation.moves_to(self, other: Allocation) -> List<Move> {
   require other.shares.size == @shares.size
 
-  claim are_true_moves(result, self, other)
-  claim every move in result { move.before != move.after }
-  claim every at in 0..@shares.size {
-    if @shares[at] != other.shares[at] {
-      result.has(Move { at, before: @shares[at], after: other.shares[at] })
-    }
-  }
+  claim are_all_moves(result, self, other)
 
   List
     .filled_by(@shares.size, at => Move { at, before: @shares[at], after: other.shares[at] })

@@ -1,6 +1,7 @@
 import ./council { Council }
-import ./methods { Share }
-import ./samples { unlimited }
+import ./methods { Method, Share }
+import ./model
+import ./samples { SmallCouncil, unlimited }
 
 fn closest_under_dhondt(council: Council, count: Size) -> Closest {
   allocation = Allocation.of(council, :dhondt)
@@ -26,4 +27,76 @@ test "contests that are as close as the last one listed are counted" {
 test "a lone branch has no contests" {
   expect closest_under_dhondt(Council(4, unlimited([10])), 3)
     == Closest { contests: [], others_as_close: 0 }
+}
+
+// Tries each change of 1 member, then of 2 and so on, and keeps a branch's first gain and first
+// loss.
+fn modeled_contests(method: Method, council: Council, farthest: Int) -> List<Contest> {
+  now = model.shares(method, council.size, council.branches)
+  var found = List<Contest>(), seen = Set<(Int, Int)>()
+  for step in 1..=farthest {
+    for at, branch in council.branches {
+      for sign in [1, -1] {
+        members = branch.members + sign * step
+        if members < 0 or seen.has((at, sign)) { continue }
+        changed = council.with_members(at, members) else continue
+        then = model.shares(method, changed.size, changed.branches)
+        if then[at].places <= now[at].places and then[at].most() >= now[at].most() { continue }
+
+        seen.add((at, sign))
+        moves = List
+          .filled_by(now.size, i => Move { at: i, before: now[i], after: then[i] })
+          .filter(move => move.before != move.after)
+        found.push(Contest { change: Change { at, members: sign * step }, moves })
+      }
+    }
+  }
+
+  found
+}
+
+type Listed = Int where 1 <= it <= 4
+
+test "the contests agree with trying every change in turn" (
+  small: SmallCouncil,
+  method: Method,
+  count: Listed,
+) {
+  council = small.build()
+  allocation = Allocation.of(council, method)
+  found = closest(allocation, margins.of(allocation), count)
+
+  // If the list isn't full, look for more as far as any branch could shrink.
+  last = found.contests.last()?.change.members.abs() else 0
+  expected = modeled_contests(
+    method,
+    council,
+    if found.contests.size < count { max(last, 12) } else { last },
+  )
+  expect found.contests == expected.first_items(count)
+  expect found.others_as_close == expected.size - found.contests.size
+
+  // A place that one branch wins comes from another, and one that it loses goes to another. In a
+  // tie it may only change how many places the rest are tied for.
+  if allocation.open_places > 0 { return }
+  for contest in found.contests {
+    expect contest.moves.any(
+      move => move.after.places > move.before.places or move.after.most() > move.before.most()
+    )
+    expect contest.moves.any(
+      move => move.after.places < move.before.places or move.after.most() < move.before.most()
+    )
+  }
+}
+
+// This is an open question in NOTES.md.
+test "a change that only moves a place between two other branches isn't a contest" {
+  allocation = Allocation.of(Council(3, unlimited([50, 5, 9])), :largest_remainder)
+  found = closest(allocation, margins.of(allocation), 3)
+  expect found.contests.map(contest => (contest.change.at, contest.change.members))
+    == [(2, -2), (1, 5), (0, 6)]
+
+  // B loses 3 members, and C's place goes to A.
+  changed = Allocation.of(Council(3, unlimited([50, 2, 9])), :largest_remainder)
+  expect allocation.moves_to(changed).map(move => move.at) == [0, 2]
 }

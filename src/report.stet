@@ -4,7 +4,7 @@ import ./allocation { Allocation, Move }
 import ./contests { Contest }
 import ./council { Council, Refusal }
 import ./growth
-import ./margins { Margin, Margins }
+import ./margins { Margin, Margins, are_true_margins }
 import ./methods { Method, Share }
 
 const contests_per_method = 3
@@ -82,6 +82,9 @@ fn margin_text(sign: Str, margin: Margin?) -> Text {
 }
 
 fn contests_section(allocations: [Allocation], all_margins: [List<Margins>]) -> Text {
+  proved require all_margins.size == allocations.size
+    and every index, allocation in allocations { are_true_margins(allocation, all_margins[index]) }
+
   var lines = List<Text>()
   for index, allocation in allocations {
     closest = contests.closest(allocation, all_margins[index], contests_per_method)
