@@ -1,9 +1,11 @@
 import ./council { Branch }
-import ./samples { unlimited }
+import ./samples { SmallCouncil, unlimited }
 
 // The section of the report whose heading starts like this.
-fn section_of(council: Council, heading: Str) -> Text {
-  for part in write(council).split_text("\n\n") {
+fn section_of(council: Council, heading: Str) -> Text { section_in(write(council), heading) }
+
+fn section_in(report: Str, heading: Str) -> Text {
+  for part in report.split_text("\n\n") {
     if part.starts_with(heading) { return part.trim_end() }
   }
 
@@ -84,4 +86,123 @@ test "a branch that would lose out in a larger council is named" {
   expect section_of(Council(2, [Branch { name: "A", members: 9, cap: 2 }]), "Who would").contains(
     "That council would be refused: the council's size is 3, but the branches can hold only 2"
   )
+}
+
+// The claims stop short of the printing, so this checks that each figure lands in its own place.
+test "every figure is printed for its own branch and method" (small: SmallCouncil) {
+  council = small.build()
+  report = write(council)
+  places = rows_of(section_in(report, "Places"))
+  distances = rows_of(section_in(report, "Members from"))
+  var ties = List<Text>(), closest = List<Text>(), losers = List<Text>()
+  for column, method in Method.all {
+    allocation = Allocation.of(council, method)
+    all_margins = margins.of(allocation)
+    for at, branch in council.branches {
+      // The minimum and the cap may be blank, so this counts from the right.
+      row = places[at]
+      expect row[..2] == [branch.name, "{branch.members}"]
+      expect row[row.size - 5 + column] == plain_share(allocation.shares[at])
+
+      Margins { to_gain, to_lose } = all_margins[at]
+      expect distances[at][0] == branch.name
+      expect distances[at][1 + column]
+        == "{plain_margin("+", to_gain)} / {plain_margin("-", to_lose)}"
+    }
+
+    ties.append(plain_tie(allocation))
+    closest.append(plain_contests(allocation, all_margins))
+    losers.append(plain_losers(allocation))
+  }
+
+  expect lines_of(section_in(report, "Exact ties")) == or_else(ties, "There are none.")
+  expect lines_of(section_in(report, "Closest"))
+    == or_else(closest, "No change in one branch's members would move a place.")
+
+  growth_lines =
+    lines_of(section_in(report, "Who would lose out in a council of {council.size + 1}\n"))
+  if council.branches.sum(branch => i128(branch.ceiling())) > council.size {
+    expect growth_lines == or_else(losers, "Nobody, under any method.")
+  } else {
+    expect growth_lines.size == 1 and growth_lines[0].starts_with("That council would be refused")
+  }
+}
+
+// The lines below a section's heading.
+fn lines_of(part: Str) -> List<Text> { part.lines()[1..].map(line => "{line.trim()}") }
+
+// The cells below a table's titles, leaving out blank ones.
+fn rows_of(part: Str) -> List<List<Text>> {
+  lines_of(part)[1..]
+    .map(line => line.split_text("  ").map(cell => "{cell.trim()}").filter(cell => cell != ""))
+}
+
+fn or_else(lines: [Text], if_empty: Str) -> List<Text> {
+  if lines.is_empty() { ["{if_empty}"] } else { lines }
+}
+
+fn plain_share(share: Share) -> Text {
+  if share.is_tied { "{share.places} or {share.places + 1}" } else { "{share.places}" }
+}
+
+fn plain_margin(sign: Str, margin: Margin?) -> Text {
+  found = margin else return "never"
+  if found.passes_tie {
+    "{sign}{found.members.with_commas()}*"
+  } else {
+    "{sign}{found.members.with_commas()}"
+  }
+}
+
+fn plain_moves(council: Council, moves: [Move]) -> Text {
+  moves
+    .map(
+      move => "{council.branches[move.at].name} {plain_share(move.before)} → {plain_share(move.after)}"
+    )
+    .join(", ")
+}
+
+fn plain_tie(allocation: Allocation) -> List<Text> {
+  var names = List<Text>()
+  for at, branch in allocation.council.branches {
+    if allocation.shares[at].is_tied { names.push(branch.name) }
+  }
+
+  last = names.pop() else return []
+  places = allocation.open_places.with_noun("place")
+  ["{allocation.method.title}: {names.join(", ")} and {last} are tied for {places}."]
+}
+
+fn plain_contests(allocation: Allocation, all_margins: [Margins]) -> List<Text> {
+  found = contests.closest(allocation, all_margins, 3)
+  if found.contests.is_empty() { return [] }
+
+  var lines: List<Text> = ["{allocation.method.title}"]
+  for contest in found.contests {
+    name = allocation.council.branches[contest.change.at].name
+    members = contest.change.members
+    change = if members < 0 {
+      "loses {(-members).with_noun("member")}"
+    } else {
+      "gains {members.with_noun("member")}"
+    }
+
+    lines.push("If {name} {change}: {plain_moves(allocation.council, contest.moves)}")
+  }
+
+  if found.others_as_close > 0 {
+    lines.push("({found.others_as_close} more as close as that)")
+  }
+
+  lines
+}
+
+fn plain_losers(allocation: Allocation) -> List<Text> {
+  larger = growth.grown(allocation) catch Refusal(_) { return [] }
+  losses = growth.losses(allocation, larger)
+  if losses.is_empty() {
+    []
+  } else {
+    ["{allocation.method.title}: {plain_moves(allocation.council, losses)}"]
+  }
 }

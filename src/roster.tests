@@ -1,3 +1,5 @@
+import random
+
 fn reason_for(text: Str) -> Text {
   _ = read(text) catch e { return e.reason() }
   "accepted"
@@ -51,3 +53,28 @@ test "a damaged file is read or refused, and never panics" (position: u8, damage
   text.insert(Int(position) % text.size, damage)
   _ = reason_for(text)
 }
+
+type Separator = comma | semicolon | tab | bar
+data Row { members: Count, minimum: Count?, cap: Count? }
+
+test "any branches read back, with any separator and order of columns" (
+  first: Row,
+  others: List<Row>,
+  separator: Separator,
+  seed: Int,
+) {
+  var columns: List<Size> = [0, 1, 2, 3], rng = random.new(seed)
+  rng.shuffle(edit columns)
+  var cells: List<List<Text>> = [["branch", "members", "minimum", "cap"]], branches = List<Branch>()
+  for at, row in [first] + others {
+    name = "Branch {at}"
+    branches.push(Branch { name, members: row.members, minimum: row.minimum else 0, cap: row.cap })
+    cells.push([name, "{row.members}", cell_for(row.minimum), cell_for(row.cap)])
+  }
+
+  between = [",", ";", "\t", "|"][Int(separator)]
+  text = cells.map(row => columns.map(column => row[column]).join(between)).join("\n")
+  expect read(text) == branches
+}
+
+fn cell_for(limit: Count?) -> Text { limit.map(count => "{count}") else "" }
