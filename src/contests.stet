@@ -105,8 +105,6 @@ pub fn closest(allocation: Allocation, all_margins: [Margins], count: Size) -> C
     contests.push(play_out(allocation, change))
   }
 
-  prove contests.map(contest => contest.change) == listed
-  prove changes == listed + changes[listed.size..]
   last_margin = listed.last()?.members.abs()
   prove if last_margin is some(members) {
     contests.count(contest => distance(contest.change) == members)
@@ -152,10 +150,6 @@ fn closest_first(all_margins: [Margins]) -> List<Change> {
         changes[j].at < changes[i].at
           or (changes[j].at == changes[i].at and changes[j].members > changes[i].members)
       }
-    }
-
-    invariant every members: Int {
-      changes.count(change => distance(change) == members) == count_at(all_margins[..at], members)
     }
 
     if margins.to_gain is some(gain) { changes.push(Change { at, members: gain.members }) }

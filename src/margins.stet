@@ -1,7 +1,8 @@
 // How many members each branch is from gaining or losing a place, if no other branch changes.
 //
 // A search tries dozens of memberships for every branch, so it doesn't apportion the council again
-// for each. It only asks how that branch would fare in the contest for one place.
+// for each. It only asks how that branch would fare in the contest for one place. The parts prove
+// that any allocation of the changed council would agree.
 part proofs/remainders, proofs/rivals, proofs/search
 
 import ./allocation { Allocation, at_best }
@@ -260,10 +261,6 @@ fn outcome_by_remainders(council: Council, rate: Rate, at: Size, held: Count) ->
   prove remainders == remainders_of(council, rate)
   spare_places = remainders.sum() / rate.members
   prove spare_places == remainders_of(council, rate).sum() / rate.members
-  prove remainders.count(remainder => remainder >= own)
-    == remainders_of(council, rate).count(remainder => remainder >= own)
-  prove remainders.count(remainder => remainder > own)
-    == remainders_of(council, rate).count(remainder => remainder > own)
   if remainders.count(remainder => remainder >= own) <= spare_places { return :wins }
   if remainders.count(remainder => remainder > own) < spare_places { :ties } else { :loses }
 }

@@ -30,9 +30,6 @@ proof fn does_no_worse(a: Allocation, b: Allocation, i: Size, j: Size) {
 
   spec race = Race { ..race_of(a), branches: b.council.branches }
   permutation_sum(a.council.branches, race.branches, branch => exact_quota(branch, a.rate))
-  prove is_sound(race)
-  standings.within_limits(a, i)
-  standings.within_limits(b, j)
 
   spec share = a.shares[i]
   if share.places > race.branches[j].minimum {
@@ -48,6 +45,8 @@ proof fn does_no_worse(a: Allocation, b: Allocation, i: Size, j: Size) {
 
   if share.is_tied {
     stays_ahead(a, race.branches, i, j, share.places)
+
+    // Being level with the rest keeps it in the tie, at least.
     standings.ahead_wins(
       race,
       j,
@@ -75,7 +74,6 @@ proof fn stays_ahead(allocation: Allocation, branches: [Branch], i: Int, j: Int,
   permutation_sum(allocation.council.branches, branches, branch => places_of(allocation, branch))
   prove allocation.council.branches.map(branch => places_of(allocation, branch))
     == standings.certain_places(allocation)
-  prove certain.sum() == allocation.council.size - allocation.open_places
   prove certain[j] == allocation.shares[i].places
   permutation_has_same_items(allocation.council.branches, branches)
   prove every k, branch in branches {

@@ -96,8 +96,8 @@ pub proof fn growth_shifts_quotas(
       quota_rises(before[i], rate, after[i], new_rate)
     }
 
+    // No quota falls, so none can rise either.
     totals.compare_others(was, now, other)
-    prove was[at] <= now[at] and now[other] <= was[other]
   } else {
     prove every i in 0..before.size {
       if i != at { now[i] <= was[i] }
@@ -105,8 +105,8 @@ pub proof fn growth_shifts_quotas(
       quota_rises(after[i], new_rate, before[i], rate)
     }
 
+    // What the others lose goes to the branch that grew.
     totals.compare_others(now, was, at)
-    prove was[at] <= now[at] and now[other] <= was[other]
   }
 }
 
@@ -127,11 +127,8 @@ proof fn quota_rises(a: Branch, a_rate: Rate, b: Branch, b_rate: Rate) {
 
   claim quota_at_most(a, a_rate, b, b_rate)
 
-  spec whole = a_rate.members * b_rate.members
   quota_scales(a, a_rate, b_rate.members)
-  quota_scales(b, b_rate, a_rate.members)
   prove a.members * a_rate.places * b_rate.members <= b.members * b_rate.places * a_rate.members
-  prove a.ceiling() * whole <= b.ceiling() * whole
 }
 
 proof fn quota_scales(branch: Branch, rate: Rate, factor: Int) {

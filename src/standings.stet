@@ -1,6 +1,5 @@
-// What a branch has to get, in any Allocation at all, given how its claim compares with the
-// others'. This is all proof. It lets other code say what a council would get without apportioning
-// it.
+// What any Allocation has to give a branch, given how its claim compares with the others'. This is
+// all proof. It lets other code say how a council would turn out without apportioning it.
 import ./allocation { Allocation, at_best }
 import ./council { Branch, differ_only_in_members }
 import ./methods { Method }
@@ -136,19 +135,12 @@ pub proof fn winners_lead(allocation: Allocation, i: Int, i_held: Int, j: Int, j
     == (i_held < i_share.places or j_held >= at_best(j_share))
 
   within_limits(allocation, i)
-  within_limits(allocation, j)
   spec last = Bid { ..winner, held: max(i_held, i_share.places - 1) }
   spec next = Bid { ..loser, held: j_share.places }
-  prove is_real(winner) and is_real(loser) and is_real(last) and is_real(next)
-  prove outranks(method, rate, last, next) == (i_held < i_share.places or not j_share.is_tied)
   turns.ranks_in_order(method, rate, last, winner, next)
-  prove not outranks(method, rate, next, last)
   if i_held < last.held { turns.later_places_rank_lower(method, rate, winner, last) }
   if next.held < j_held { turns.later_places_rank_lower(method, rate, next, loser) }
-  turns.ranks_in_order(method, rate, winner, next, last)
   turns.ranks_in_order(method, rate, next, winner, loser)
-  turns.ranks_in_order(method, rate, winner, loser, next)
-  turns.ranks_in_order(method, rate, winner, next, loser)
 }
 
 // A branch that's ahead gets the place, or at least ties for it, with those members or any more.
@@ -234,8 +226,6 @@ pub proof fn members_never_hurt(before: Allocation, after: Allocation, at: Size)
   claim at_best(after.shares[at]) >= at_best(before.shares[at])
 
   spec (race, share) = (race_of(before), before.shares[at])
-  within_limits(before, at)
-  within_limits(after, at)
   if share.places > race.branches[at].minimum {
     spec held = certain_places(before).with_item_at(at, share.places - 1)
     holder_is_ahead(before, at, share.places - 1)
@@ -245,6 +235,8 @@ pub proof fn members_never_hurt(before: Allocation, after: Allocation, at: Size)
   if share.is_tied {
     spec held = certain_places(before).with_item_at(at, share.places)
     holder_is_ahead(before, at, share.places)
+
+    // Being level with the rest keeps it in the tie, at least.
     ahead_wins(race, at, held, false, after)
   }
 }

@@ -155,10 +155,7 @@ pub proof fn growth_keeps_rank(
       - (bid.held - rival.held) * new_rate.members
     prove lead * new_rate.members <= new_lead * rate.members
     prove if lead > 0 { new_lead > 0 }
-    prove if new_lead < 0 { lead < 0 }
   } else {
-    ranks_in_order(method, rate, bid, grown, rival)
     ranks_in_order(method, rate, rival, bid, grown)
-    prove not outranks(method, rate, bid, grown)
   }
 }

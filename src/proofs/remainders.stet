@@ -26,9 +26,6 @@ proof fn rounding_fits(branch: Branch, rate: Rate, cutoff: Int) {
 
   claim branch.minimum <= places <= branch.ceiling()
   claim cutoff - rate.members <= quota - places * rate.members < cutoff
-
-  prove branch.minimum * rate.members <= quota <= branch.ceiling() * rate.members
-  prove cutoff - rate.members <= quota - places * rate.members < cutoff
 }
 
 // Rounding every quota down leaves some spare places, and each that's rounded up takes one.
@@ -92,13 +89,6 @@ proof fn rounding_decides(
 
   claim if is_spare and own >= cutoff - Int(not strictly) { is_ahead(race, at, others, strictly) }
   claim if not is_spare and own <= cutoff - Int(strictly) { is_behind(race, at, others, strictly) }
-
-  prove every i, branch in council.branches {
-    branch.minimum <= places[i] <= branch.ceiling()
-      and cutoff - rate.members <= exact_quota(branch, rate) - places[i] * rate.members < cutoff
-  } by {
-    rounding_fits(branch, rate, cutoff)
-  }
 }
 
 proof fn remainders_decide(

@@ -94,8 +94,6 @@ proof fn place_is_at_stake(
 
   claim is_at_stake(branches, at, held)
 
-  standings.within_limits(allocation, at)
-  standings.within_limits(allocation, rival.at)
   spec certain = standings.certain_places(allocation)
   prove certain[at] + certain[rival.at] <= certain.sum()
 }
@@ -343,15 +341,5 @@ proof fn turns_follow_claims(allocation: Allocation, a: Rival, b: Rival) {
     bid_of(allocation, a.at, a.held),
     bid_of(allocation, b.at, b.held),
     true,
-  )
-
-  spec branches = allocation.council.branches
-  turns.better_claims_go_first(
-    allocation.method,
-    allocation.rate,
-    branches[a.at],
-    a.held,
-    branches[b.at],
-    b.held,
   )
 }

@@ -21,7 +21,6 @@ proof fn gains_are_in_range(allocation: Allocation, at: Size) {
     }
 
     if not has_holder {
-      standings.within_limits(allocation, at)
       totals.compare_others(
         standings.possible_places(allocation),
         standings.certain_places(other),
@@ -62,7 +61,6 @@ proof fn keeps_unwanted_places(allocation: Allocation, at: Size, other: Allocati
 
   claim at_best(other.shares[at]) >= at_best(allocation.shares[at])
 
-  standings.within_limits(allocation, at)
   standings.within_limits(other, at)
   spec (possible, certain) =
     (standings.possible_places(other), standings.certain_places(allocation))
