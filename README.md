@@ -50,18 +50,40 @@ about it, so **its answer is checked on every call**, and there's no report if t
 - No branch is below its minimum or above its cap, whoever wins the tie.
 - A place above a minimum is only won outright by a strictly better claim than that of every branch
   with room for another. Tied branches have exactly equal claims, which beat those of the other
-  branches with room. So the order of the list can't settle a tie.
+  branches with room.
+- Each branch gets the same places, and is tied or not, in whatever order the branches are listed.
+  So only one answer can pass the check.
 - Of two branches with the same limits, the larger never does worse, and equal ones fare alike.
+- More members never hurt a branch, if no other branch changes.
+
+**Proved of the margins,** against any allocation of the changed council that would pass the check:
+- A branch wins or loses the place outright at its margin and at any larger change, and at no
+  smaller one. The council would be accepted with that change.
+- If a margin is `never`, no membership that would be accepted wins or loses the branch a place.
+- A margin above 1 has a `*` just if one member less leaves the branch tied for that place. A margin
+  of 1 has none.
 
 **Also proved:**
-- A council is refused only if no allocation could fit it, or its members total 2^63 or more.
-- Comparing an allocation with the larger council's finds every branch that does worse, and none
-  that doesn't.
+- The closest contests are the smallest margins, closest first, and none is repeated. Each wins or
+  loses its branch a place, and lists just the branches whose shares change, with their true
+  figures. The count of those left out that are as close as the last is right. A change that only
+  moves a place between two other branches isn't counted as a contest (see NOTES.md).
+- A council is refused only if no allocation could fit it, or its members total 2^63 or more. The
+  reason that's picked is true, and so are its figures and the branch that it names.
+- Comparing an allocation with the larger council's lists each branch that does worse, once, with
+  its true figures, and lists nothing else.
+
+The proofs start from the list of branches and stop at the figures. They're about runs that finish,
+and don't rule out a crash.
 
 **Checked on every call:** the quotas that largest remainder rounds add up to the council's size.
 
-**Only tested:** that Python's answers do pass the check, the margins, the closest contests, reading
-the file and printing the report. Allocations and margins are compared with a slow, plain version on
-generated councils, and margins also with Python's answers for huge ones.
+**Only tested:**
+- That Python's answers do pass the check. Allocations, margins and contests are compared with a
+  slow, plain version on small generated councils. On huge ones, Python is asked about each margin
+  and each `never`, and about the branches in another order.
+- Reading the file, including generated files with their columns in any order.
+- The wording of a refusal, and printing the report. On generated councils, the shares, ties,
+  margins, contests and losers are each looked for under the right branch and method.
 
 NOTES.md has the choices that were made where the spec is silent.
