@@ -88,6 +88,20 @@ test "a branch that would lose out in a larger council is named" {
   )
 }
 
+test "branches that would be tied for fewer places in a larger council are named" {
+  // C, D and E are tied for 2 places in a council of 4, and for only 1 in a council of 5.
+  expect section_of(Council(4, unlimited([300, 300, 100, 100, 100])), "Who would")
+    == "Who would lose out in a council of 5\n  Largest remainder: C, D and E together 2 → 1"
+}
+
+test "a contest names the tied branches that the place would come from" {
+  expect section_of(Council(2, unlimited([5, 5, 5])), "Closest").starts_with("""
+    Closest contests
+      Largest remainder
+        If A gains 1 member: A 0 or 1 → 1, B and C together 1 or 2 → 1
+    """)
+}
+
 // The claims stop short of the printing, so this checks that each figure lands in its own place.
 test "every figure is printed for its own branch and method" (small: SmallCouncil) {
   council = small.build()
