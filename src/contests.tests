@@ -76,9 +76,7 @@ test "the contests agree with trying every change in turn" (
   expect found.contests == expected.first_items(count)
   expect found.others_as_close == expected.size - found.contests.size
 
-  // A place that one branch wins comes from another, and one that it loses goes to another. In a
-  // tie it may only change how many places the rest are tied for.
-  if allocation.open_places > 0 { return }
+  // A place that one branch wins comes from another, and one that it loses goes to another.
   for contest in found.contests {
     expect contest.moves.any(
       move => move.after.places > move.before.places or move.after.most() > move.before.most()

@@ -2,6 +2,7 @@
 import ./allocation { Allocation, Move, are_true_moves, at_best }
 import ./council { Council, Refusal, is_true_of }
 import ./methods { Share }
+import ./ties { can_give, is_settlement }
 
 // Fails with the Refusal of the larger council, if it has one.
 pub fn grown(allocation: Allocation) -> Allocation {
@@ -30,6 +31,11 @@ spec fn is_worse(after: Share, before: Share) -> Bool {
 
 pub fn losses(before: Allocation, after: Allocation) -> List<Move> {
   require before.shares.size == after.shares.size
+
+  // **If nobody is listed, everyone can keep their places,** however today's tie is settled.
+  claim every places: List<Int> {
+    if result.is_empty() and is_settlement(before, places) { can_give(after, places) }
+  }
 
   claim every at in 0..before.shares.size {
     result.has(Move { at, before: before.shares[at], after: after.shares[at] })

@@ -50,3 +50,24 @@ test "the losers are those that the plain version finds" {
 }
 
 fn rank(share: Share) -> (Int, Bool) { (share.places, share.is_tied) }
+
+// This looks at whole outcomes, and not at shares. Branches of equal size make ties common.
+test "somebody is listed just if some way of settling a tie could cost a place" {
+  (large, middle, small_branches) = (each(3..=6), each(1..=4), each(2..=3))
+  branches = unlimited([large, large, middle] + List.filled(small_branches, 1))
+  for size in 1..=9 {
+    now = model.possible_outcomes(:largest_remainder, size, branches)
+    then = model.possible_outcomes(:largest_remainder, size + 1, branches)
+    is_harmless = now.all(before => then.any(after => nobody_falls(before, after)))
+      and then.all(after => now.any(before => nobody_falls(before, after)))
+    expect losses_on_growing(:largest_remainder, Council(size, branches)).is_empty() == is_harmless
+  }
+}
+
+fn nobody_falls(before: [Int], after: [Int]) -> Bool {
+  for at, places in before {
+    if after[at] < places { return false }
+  }
+
+  true
+}

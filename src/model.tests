@@ -21,7 +21,7 @@ pub fn shares(method: Method, size: Int, branches: [Branch]) -> List<Share> {
   })
 }
 
-fn possible_outcomes(method: Method, size: Int, branches: [Branch]) -> List<List<Int>> {
+pub fn possible_outcomes(method: Method, size: Int, branches: [Branch]) -> List<List<Int>> {
   quotas = exact_quotas(size, branches)
   var outcomes: List<List<Int>> = [branches.map(branch => Int(branch.minimum))]
   for _ in branches.sum(branch => branch.minimum)..size {
