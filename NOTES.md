@@ -25,7 +25,9 @@
 6. A branch that's told it is N members from gaining or losing a place does so at N, and no sooner.
    One that's told `never` never does.
 7. Every branch that would lose out in a council one place larger is named, once, and no other is.
-8. The closest contests are the smallest margins, and each one really moves a place.
+   If nobody is named, everyone can keep their places, however today's tie is settled.
+8. The closest contests are the smallest margins. Each one really moves a place, and says who wins
+   and who loses.
 
 ## Other rules
 - A branch with no members gets its minimum and no more, even if that leaves the council unfilled
@@ -39,7 +41,8 @@
 - Equally close contests are listed in the branches' order, with a gain before a loss, and any that
   don't fit are counted.
 - In a larger council, a branch loses out if its certain places fall, or the most that it could get
-  does. If the caps leave no room for a larger council, the report says so.
+  does. Branches that stay tied for the same place are judged together, by the same rule. If the
+  caps leave no room for a larger council, the report says so.
 - An unknown column is refused, so that a misspelled `cap` isn't ignored. So is a branch that's listed
   twice, even in another case. Counts are plain digits, with no thousands separators.
 - The file has to be UTF-8, and may be separated by commas, semicolons, tabs or bars.

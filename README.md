@@ -35,6 +35,9 @@ A branch in an exact tie shows as `3 or 4`, and the tie is left for the associat
 margin of `+27 / -676*` means that 27 more members win the branch a place and 676 fewer lose it one,
 if no other branch changes. The `*` says that 675 fewer would make an exact tie.
 
+Branches can stay tied and still gain or lose between them. If three are tied for two places, and
+would then be tied for one, the report says `C, D and E together 2 → 1`.
+
 It exits with 0 after a report, 1 if the council is refused, 2 for a wrong option or file, 3 if
 output was lost, and 4 if an allocation failed its check, which would be a bug.
 
@@ -70,8 +73,11 @@ about it, so **its answer is checked on every call**, and there's no report if t
   moves a place between two other branches isn't counted as a contest (see NOTES.md).
 - A council is refused only if no allocation could fit it, or its members total 2^63 or more. The
   reason that's picked is true, and so are its figures and the branch that it names.
-- Comparing an allocation with the larger council's lists each branch that does worse, once, with
-  its true figures, and lists nothing else.
+- Comparing an allocation with the larger council's lists each branch whose own share is worse,
+  once, with its true figures, and no other branch by itself. If nobody is listed, then however
+  today's tie is settled, the larger council's can be settled so that everyone keeps their places.
+- Branches that are listed `together` are just those that stay tied for the same place, and no way
+  of settling the tie takes them outside the figures given.
 
 The proofs start from the list of branches and stop at the figures. They're about runs that finish,
 and don't rule out a crash.
@@ -82,6 +88,8 @@ and don't rule out a crash.
 - That Python's answers do pass the check. Allocations, margins and contests are compared with a
   slow, plain version on small generated councils. On huge ones, Python is asked about each margin
   and each `never`, and about the branches in another order.
+- That the `together` figures are as narrow as they can be, and that they're given whenever they
+  change in a contest, or their lower figure falls in a larger council.
 - Reading the file, including generated files with their columns in any order.
 - The wording of a refusal, and printing the report. On generated councils, the shares, ties,
   margins, contests and losers are each looked for under the right branch and method.

@@ -1,12 +1,12 @@
 // The smallest margins, which are the smallest changes in a branch's membership that would win or
 // lose it a place, and who'd be affected.
-import ./allocation { Allocation, Move, are_all_moves, at_best }
+import ./allocation { Allocation, Moves, are_all_moves, at_best }
 import ./margins { Margins, are_true_margins }
 import ./standings { is_rerun, race_of }
 
 // `members` is negative if the branch loses them.
 pub data Change { at: Size, members: Int }
-pub data Contest { change: Change, moves: List<Move> }
+pub data Contest { change: Change, moves: Moves }
 
 // `others_as_close` counts the contests left out that have the same margin as the last one listed.
 pub data Closest { contests: List<Contest>, others_as_close: Size }
@@ -36,7 +36,7 @@ spec fn goes_before(a: Change, b: Change) -> Bool {
 // that an allocation of the changed council makes.
 spec fn is_played_out(allocation: Allocation, contest: Contest) -> Bool {
   Change { at, members } = contest.change
-  moves_place = any move in contest.moves {
+  moves_place = any move in contest.moves.single {
     move.at == at
       and if members > 0 {
         move.after.places > move.before.places

@@ -1,3 +1,4 @@
+import ./allocation { Move }
 import ./council { Council }
 import ./methods { Method, Share }
 import ./model
@@ -12,10 +13,13 @@ test "the closest contest comes first, with the branch that would take the place
   found = closest_under_dhondt(Council(4, unlimited([101, 50, 40])), 3)
   expect found.contests.map(contest => (contest.change.at, contest.change.members))
     == [(2, -7), (1, -17), (0, 20)]
-  expect found.contests[0].moves == [
-    Move { at: 0, before: Share { places: 2 }, after: Share { places: 3 } },
-    Move { at: 2, before: Share { places: 1 }, after: Share { places: 0 } },
-  ]
+  expect found.contests[0].moves == Moves {
+    single: [
+      Move { at: 0, before: Share { places: 2 }, after: Share { places: 3 } },
+      Move { at: 2, before: Share { places: 1 }, after: Share { places: 0 } },
+    ],
+  }
+
   expect found.others_as_close == 0
 }
 
@@ -44,9 +48,10 @@ fn modeled_contests(method: Method, council: Council, farthest: Int) -> List<Con
         if then[at].places <= now[at].places and then[at].most() >= now[at].most() { continue }
 
         seen.add((at, sign))
-        moves = List
-          .filled_by(now.size, i => Move { at: i, before: now[i], after: then[i] })
-          .filter(move => move.before != move.after)
+        moves = model.moves(
+          model.possible_outcomes(method, council.size, council.branches),
+          model.possible_outcomes(method, changed.size, changed.branches),
+        )
         found.push(Contest { change: Change { at, members: sign * step }, moves })
       }
     }
@@ -78,12 +83,15 @@ test "the contests agree with trying every change in turn" (
 
   // A place that one branch wins comes from another, and one that it loses goes to another.
   for contest in found.contests {
-    expect contest.moves.any(
-      move => move.after.places > move.before.places or move.after.most() > move.before.most()
-    )
-    expect contest.moves.any(
-      move => move.after.places < move.before.places or move.after.most() < move.before.most()
-    )
+    var steps = contest.moves.single.flat_map(move => [
+      move.after.places - move.before.places,
+      move.after.most() - move.before.most(),
+    ])
+    if contest.moves.joint is some(move) {
+      steps.append([move.after.least - move.before.least, move.after.most - move.before.most])
+    }
+
+    expect steps.any(step => step > 0) and steps.any(step => step < 0)
   }
 }
 
@@ -96,5 +104,5 @@ test "a change that only moves a place between two other branches isn't a contes
 
   // B loses 3 members, and C's place goes to A.
   changed = Allocation.of(Council(3, unlimited([50, 2, 9])), :largest_remainder)
-  expect allocation.moves_to(changed).map(move => move.at) == [0, 2]
+  expect allocation.moves_to(changed).single.map(move => move.at) == [0, 2]
 }

@@ -1,5 +1,5 @@
 // Who would lose out if the council had one more place, which is known as the Alabama paradox.
-import ./allocation { Allocation, Move, are_true_moves, at_best }
+import ./allocation { Allocation, Move, Moves, are_true_moves, at_best }
 import ./council { Council, Refusal, is_true_of }
 import ./methods { Share }
 import ./ties { can_give, is_settlement }
@@ -29,24 +29,39 @@ spec fn is_worse(after: Share, before: Share) -> Bool {
   after.places < before.places or at_best(after) < at_best(before)
 }
 
-pub fn losses(before: Allocation, after: Allocation) -> List<Move> {
+pub fn losses(before: Allocation, after: Allocation) -> Moves {
   require before.shares.size == after.shares.size
 
   // **If nobody is listed, everyone can keep their places,** however today's tie is settled.
   claim every places: List<Int> {
     if result.is_empty() and is_settlement(before, places) { can_give(after, places) }
+  } by {
+    if result.is_empty() and is_settlement(before, places) {
+      ties.winners_can_stay(before, after, places)
+    }
   }
 
   claim every at in 0..before.shares.size {
-    result.has(Move { at, before: before.shares[at], after: after.shares[at] })
+    result.single.has(Move { at, before: before.shares[at], after: after.shares[at] })
       == is_worse(after.shares[at], before.shares[at])
   }
 
   // There's nothing else in the list, and nothing twice.
   claim are_true_moves(result, before, after)
-  claim every move in result { is_worse(move.after, move.before) }
+  claim every move in result.single { is_worse(move.after, move.before) }
+  claim if result.joint is some(move) {
+    move.after.least < move.before.least or move.after.most < move.before.most
+  }
 
-  before.moves_to(after).filter(
+  var moves = before.moves_to(after)
+  moves.single.retain(
     move => move.after.places < move.before.places or move.after.most() < move.before.most()
   )
+  if moves.joint is some(move)
+      and move.after.least >= move.before.least
+      and move.after.most >= move.before.most {
+    moves.joint = none
+  }
+
+  moves
 }

@@ -2,22 +2,41 @@ import ./council { Branch }
 import ./methods { Method }
 import ./model
 import ./samples { SmallCouncil, unlimited }
+import ./ties { JointMove, Range }
 
-fn losses_on_growing(method: Method, council: Council) -> List<Move> {
+fn losses_on_growing(method: Method, council: Council) -> Moves {
   allocation = Allocation.of(council, method)
   losses(allocation, grown(allocation))
 }
 
 test "the textbook's Alabama paradox" {
   expect losses_on_growing(:largest_remainder, Council(10, unlimited([6, 6, 2])))
-    == [Move { at: 2, before: Share { places: 2 }, after: Share { places: 1 } }]
+    == Moves { single: [Move { at: 2, before: Share { places: 2 }, after: Share { places: 1 } }] }
 }
 
 test "falling into a tie is losing out, and so is dropping out of one" {
-  expect losses_on_growing(:largest_remainder, Council(5, unlimited([4, 4, 1])))
-    == [Move { at: 2, before: Share { places: 1 }, after: Share { places: 0, is_tied: true } }]
-  expect losses_on_growing(:largest_remainder, Council(3, unlimited([4, 4, 1])))
-    == [Move { at: 2, before: Share { places: 0, is_tied: true }, after: Share { places: 0 } }]
+  expect losses_on_growing(:largest_remainder, Council(5, unlimited([4, 4, 1]))) == Moves {
+    single: [
+      Move { at: 2, before: Share { places: 1 }, after: Share { places: 0, is_tied: true } },
+    ],
+  }
+
+  expect losses_on_growing(:largest_remainder, Council(3, unlimited([4, 4, 1]))) == Moves {
+    single: [
+      Move { at: 2, before: Share { places: 0, is_tied: true }, after: Share { places: 0 } },
+    ],
+  }
+}
+
+test "branches that stay tied lose out together if another joins them for the same places" {
+  joint = JointMove {
+    branches: [3, 4],
+    before: Range { least: 1, most: 1 },
+    after: Range { least: 0, most: 1 },
+  }
+
+  expect losses_on_growing(:largest_remainder, Council(4, unlimited([12, 11, 11, 3, 3])))
+    == Moves { single: [], joint }
 }
 
 test "a council that's at its caps can't grow" {
@@ -27,7 +46,8 @@ test "a council that's at its caps can't grow" {
 
 test "nobody loses out under a divisor method" (small: SmallCouncil, method: Method) {
   if method == :largest_remainder { return }
-  expect (losses_on_growing(method, small.build()) catch :ceilings_below_size(_, _) { [] }) == []
+  found = losses_on_growing(method, small.build()) catch :ceilings_below_size(_, _) { return }
+  expect found.is_empty()
 }
 
 // Generated councils seldom show the paradox, so this tries a family in which it's common.
@@ -41,7 +61,8 @@ test "the losers are those that the plain version finds" {
       expected = List
         .filled_by(branches.size, at => Move { at, before: now[at], after: then[at] })
         .filter(move => rank(move.after) < rank(move.before))
-      expect losses_on_growing(:largest_remainder, Council(size, branches)) == expected
+      expect losses_on_growing(:largest_remainder, Council(size, branches))
+        == Moves { single: expected }
       losers += expected.size
     }
   }

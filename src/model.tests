@@ -1,9 +1,10 @@
 // A slow, plain version of the methods, for small councils. It shares no code with the program. It
 // awards one place at a time, and follows every way of settling each tie.
-import ./allocation { Allocation }
+import ./allocation { Allocation, Move, Moves }
 import ./council { Branch }
 import ./methods { Method, Share }
 import ./samples { SmallCouncil }
+import ./ties { JointMove, Range }
 
 test "every method agrees with the plain version" (small: SmallCouncil) {
   council = small.build()
@@ -13,12 +14,37 @@ test "every method agrees with the plain version" (small: SmallCouncil) {
 }
 
 pub fn shares(method: Method, size: Int, branches: [Branch]) -> List<Share> {
-  outcomes = possible_outcomes(method, size, branches)
-  List.filled_by(branches.size, at => {
-    places = outcomes.map(outcome => outcome[at])
-    fewest = places.min() else panic("there's an outcome")
-    Share { places: fewest, is_tied: places.any(count => count > fewest) }
+  shares_in(possible_outcomes(method, size, branches))
+}
+
+fn shares_in(outcomes: [List<Int>]) -> List<Share> {
+  List.filled_by(outcomes[0].size, at => {
+    Range { least, most } = range_in(outcomes, [at])
+    Share { places: least, is_tied: most > least }
   })
+}
+
+fn range_in(outcomes: [List<Int>], branches: [Size]) -> Range {
+  totals = outcomes.map(outcome => branches.sum(at => outcome[at])).sorted()
+  Range { least: totals[0], most: totals[totals.size - 1] }
+}
+
+// How two councils differ, given the possible outcomes of each.
+pub fn moves(before: [List<Int>], after: [List<Int>]) -> Moves {
+  (now, then) = (shares_in(before), shares_in(after))
+  pairs = List.filled_by(now.size, at => Move { at, before: now[at], after: then[at] })
+  branches =
+    pairs.filter(pair => pair.before == pair.after and pair.after.is_tied).map(pair => pair.at)
+  joint = JointMove {
+    branches,
+    before: range_in(before, branches),
+    after: range_in(after, branches),
+  }
+
+  Moves {
+    single: pairs.filter(pair => pair.before != pair.after),
+    joint: if joint.before != joint.after { joint } else { none },
+  }
 }
 
 pub fn possible_outcomes(method: Method, size: Int, branches: [Branch]) -> List<List<Int>> {

@@ -1,11 +1,12 @@
 // The report that the secretary reads.
 import unicode
-import ./allocation { Allocation, Move }
+import ./allocation { Allocation, Moves }
 import ./contests { Contest }
 import ./council { Council, Refusal }
 import ./growth
 import ./margins { Margin, Margins, are_true_margins }
 import ./methods { Method, Share }
+import ./ties { Range }
 
 const contests_per_method = 3
 
@@ -124,17 +125,29 @@ fn growth_section(council: Council, allocations: [Allocation]) -> Text {
   section(heading, lines, "Nobody, under any method.")
 }
 
-fn moves_text(council: Council, moves: [Move]) -> Text {
-  moves
-    .map(
-      move => "{council.branches[move.at].name} {share_text(move.before)} → {share_text(move.after)}"
-    )
-    .join(", ")
+fn moves_text(council: Council, moves: Moves) -> Text {
+  var parts = moves.single.map(
+    move => "{council.branches[move.at].name} {share_text(move.before)} → {share_text(move.after)}"
+  )
+  if moves.joint is some(move) {
+    names = list_text(move.branches.map(at => council.branches[at].name))
+    parts.push("{names} together {range_text(move.before)} → {range_text(move.after)}")
+  }
+
+  parts.join(", ")
 }
 
 fn share_text(share: Share) -> Text {
-  places = share.places.with_commas()
-  if share.is_tied { "{places} or {share.most().with_commas()}" } else { places }
+  range_text(Range { least: share.places, most: share.most() })
+}
+
+fn range_text(range: Range) -> Text {
+  (least, most) = (range.least.with_commas(), range.most.with_commas())
+  match range.most - range.least {
+    0 => least
+    1 => "{least} or {most}"
+    else => "{least} to {most}"
+  }
 }
 
 fn titles() -> List<Text> { Method.all.map(method => "{method.title}") }

@@ -92,6 +92,10 @@ test "branches that would be tied for fewer places in a larger council are named
   // C, D and E are tied for 2 places in a council of 4, and for only 1 in a council of 5.
   expect section_of(Council(4, unlimited([300, 300, 100, 100, 100])), "Who would")
     == "Who would lose out in a council of 5\n  Largest remainder: C, D and E together 2 → 1"
+
+  // Four branches are tied for 2 places, and then D and E are two of three that are tied for 1.
+  expect section_of(Council(11, unlimited([12, 5, 3, 1, 1])), "Who would")
+    .ends_with("\n  Largest remainder: D and E together 0 to 2 → 0 or 1")
 }
 
 test "a contest names the tied branches that the place would come from" {
@@ -168,12 +172,20 @@ fn plain_margin(sign: Str, margin: Margin?) -> Text {
   }
 }
 
-fn plain_moves(council: Council, moves: [Move]) -> Text {
-  moves
-    .map(
-      move => "{council.branches[move.at].name} {plain_share(move.before)} → {plain_share(move.after)}"
-    )
-    .join(", ")
+fn plain_range(range: Range) -> Text {
+  if range.least == range.most { return "{range.least}" }
+  "{range.least} {if range.most == range.least + 1 { "or" } else { "to" }} {range.most}"
+}
+
+fn plain_moves(council: Council, moves: Moves) -> Text {
+  parts = moves.single.map(
+    move => "{council.branches[move.at].name} {plain_share(move.before)} → {plain_share(move.after)}"
+  )
+  joint = moves.joint else return parts.join(", ")
+  var names = joint.branches.map(at => council.branches[at].name)
+  last = names.pop() else panic("a joint move has branches")
+  figures = "{plain_range(joint.before)} → {plain_range(joint.after)}"
+  (parts + ["{names.join(", ")} and {last} together {figures}"]).join(", ")
 }
 
 fn plain_tie(allocation: Allocation) -> List<Text> {
