@@ -23,7 +23,8 @@ pub data Margins { to_gain: Margin?, to_lose: Margin? }
 type Outcome = wins | ties | loses
 
 // **A branch gains a place with that many more members, or any more, and with no fewer.** If
-// there's no margin, no membership would do it. `other` is any answer that would pass the check.
+// there's no margin, no membership would even give it the chance of one. `other` is any answer
+// that would pass the check.
 pub spec fn is_true_gain(allocation: Allocation, at: Int, margin: Margin?) -> Bool {
   if not (0 <= at < allocation.shares.size) { return false }
   members = allocation.council.branches[at].members
@@ -37,6 +38,7 @@ pub spec fn is_true_gain(allocation: Allocation, at: Int, margin: Margin?) -> Bo
       added = other.council.branches[at].members - members
       (other.shares[at].places > held) == (margin is some(gain) and added >= gain.members)
         and marks_tie(margin, added, held, other.shares[at])
+        and if margin is none { at_best(other.shares[at]) <= at_best(allocation.shares[at]) }
     }
   }
 }
@@ -55,6 +57,7 @@ pub spec fn is_true_loss(allocation: Allocation, at: Int, margin: Margin?) -> Bo
       lost = members - other.council.branches[at].members
       (at_best(other.shares[at]) <= held) == (margin is some(loss) and lost >= loss.members)
         and marks_tie(margin, lost, held, other.shares[at])
+        and if margin is none { other.shares[at].places >= allocation.shares[at].places }
     }
   }
 }

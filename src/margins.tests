@@ -117,12 +117,12 @@ fn check_nevers(council: Council, method: Method) {
     now = allocation.shares[at]
     if found.to_gain is none {
       most = Int.max_value() - council.members() + council.branches[at].members
-      expect share_with(allocation, at, most).places == now.places
+      expect share_with(allocation, at, most) == now
     }
 
     if found.to_lose is none {
       fewest = if council.with_members(at, 0) is none { 1 } else { 0 }
-      expect share_with(allocation, at, fewest).most() == now.most()
+      expect share_with(allocation, at, fewest) == now
     }
   }
 }
