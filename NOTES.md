@@ -23,7 +23,7 @@
 4. No branch is given a place while another has a better claim to it under that method.
 5. An exact tie is reported, and the order of the file never changes who gets what.
 6. A branch that's told it is N members from gaining or losing a place does so at N, and no sooner.
-   One that's told `never` never does.
+   One that's told `never` never does, even by way of a new tie.
 7. Every branch that would lose out in a council one place larger is named, once, and no other is.
    If nobody is named, everyone can keep their places, however today's tie is settled.
 8. The closest contests are the smallest margins. Each one really moves a place, and says who wins
@@ -35,9 +35,9 @@
 - Branches are listed largest first, and then by name, whatever their order in the file.
 - A margin is the change that wins or loses a place outright. For a tied branch, that's the tied
   place.
-- A margin is `never` if no membership that the command would accept moves the place. The memberships
-  have to total less than 2^63, and a branch can't lose its last member if that would leave the
-  council unfilled.
+- `never` and `tie only` are about the memberships that the command would accept. Those have to total
+  less than 2^63, and a branch can't lose its last member if that would leave the council unfilled.
+  A margin of `tie only` isn't a contest.
 - Equally close contests are listed in the branches' order, with a gain before a loss, and any that
   don't fit are counted.
 - In a larger council, a branch loses out if its certain places fall, or the most that it could get

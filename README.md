@@ -33,7 +33,8 @@ cells may be blank. With no file, standard input is read. Here is part of that r
 
 A branch in an exact tie shows as `3 or 4`, and the tie is left for the association to settle. A
 margin of `+27 / -676*` means that 27 more members win the branch a place and 676 fewer lose it one,
-if no other branch changes. The `*` says that 675 fewer would make an exact tie.
+if no other branch changes. The `*` says that 675 fewer would make an exact tie. A margin of
+`tie only` means that a change could put the place in a tie, but none would win or lose it outright.
 
 Branches can stay tied and still gain or lose between them. If three are tied for two places, and
 would then be tied for one, the report says `C, D and E together 2 → 1`.
@@ -62,7 +63,8 @@ about it, so **its answer is checked on every call**, and there's no report if t
 **Proved of the margins,** against any allocation of the changed council that would pass the check:
 - A branch wins or loses the place outright at its margin and at any larger change, and at no
   smaller one. The council would be accepted with that change.
-- If a margin is `never`, no membership that would be accepted wins or loses the branch a place.
+- If a margin is `never`, no membership that would be accepted wins or loses the branch a place, or
+  puts it in a new tie for one. If it's `tie only`, one makes that tie, and none goes further.
 - A margin above 1 has a `*` just if one member less leaves the branch tied for that place. A margin
   of 1 has none.
 

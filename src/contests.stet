@@ -11,17 +11,17 @@ pub data Contest { change: Change, moves: Moves }
 // `others_as_close` counts the contests left out that have the same margin as the last one listed.
 pub data Closest { contests: List<Contest>, others_as_close: Size }
 
-// Whether the change is one of the branch's two margins.
+// Whether the change is one of the branch's two margins, for an outright gain or loss.
 spec fn is_margin(all_margins: [Margins], change: Change) -> Bool {
   margins = all_margins.get(change.at) else return false
-  (margins.to_gain is some(gain) and change.members == gain.members)
-    or (margins.to_lose is some(loss) and change.members == -loss.members)
+  (margins.to_gain is :outright(gain, _) and change.members == gain)
+    or (margins.to_lose is :outright(loss, _) and change.members == -loss)
 }
 
 // How many of the margins are this many members.
 spec fn count_at(all_margins: [Margins], members: Int) -> Int {
-  all_margins.count(margins => margins.to_gain?.members == members)
-    + all_margins.count(margins => margins.to_lose?.members == members)
+  all_margins.count(margins => margins.to_gain.members() == members)
+    + all_margins.count(margins => margins.to_lose.members() == members)
 }
 
 spec fn distance(change: Change) -> Int { max(change.members, -change.members) }
@@ -122,7 +122,7 @@ pub fn closest(allocation: Allocation, all_margins: [Margins], count: Size) -> C
 
 fn closest_first(all_margins: [Margins]) -> List<Change> {
   proved require every margins in all_margins {
-    margins.to_gain?.members != 0 and margins.to_lose?.members != 0
+    margins.to_gain.members() != 0 and margins.to_lose.members() != 0
   }
 
   claim every change in result { is_margin(all_margins, change) }
@@ -152,8 +152,8 @@ fn closest_first(all_margins: [Margins]) -> List<Change> {
       }
     }
 
-    if margins.to_gain is some(gain) { changes.push(Change { at, members: gain.members }) }
-    if margins.to_lose is some(loss) { changes.push(Change { at, members: -loss.members }) }
+    if margins.to_gain is :outright(gain, _) { changes.push(Change { at, members: gain }) }
+    if margins.to_lose is :outright(loss, _) { changes.push(Change { at, members: -loss }) }
   }
 
   changes.sort_by(change => change.members.abs())

@@ -13,60 +13,86 @@ import ./standings { Race, is_ahead, is_behind, is_rerun, is_sound, leads, race_
 import ./totals
 import ./turns { Bid, Turn, is_earlier }
 
-// The smallest change in members that wins or loses the place outright. One member short of that,
-// the branch may be in a new tie for it.
-pub data Margin { members: Count, passes_tie: Bool }
+pub type Margin =
+  // The smallest change in members that wins or loses the place outright. One member short of that,
+  // the branch may be in a new tie for it.
+  | outright(members: Count, passes_tie: Bool)
+  | tie_only      // the largest change that's accepted only makes a new tie
+  | out_of_reach  // no change does even that
 
-// A margin is none if no change would do it. For a tied branch, both are about the tied place.
-pub data Margins { to_gain: Margin?, to_lose: Margin? }
+pub fn Margin.members(self) -> Count? {
+  if self is :outright(members, _) { members } else { none }
+}
+
+// For a tied branch, both are about the tied place.
+pub data Margins { to_gain: Margin, to_lose: Margin }
 
 type Outcome = wins | ties | loses
 
-// **A branch gains a place with that many more members, or any more, and with no fewer.** If
-// there's no margin, no membership would even give it the chance of one. `other` is any answer
-// that would pass the check.
-pub spec fn is_true_gain(allocation: Allocation, at: Int, margin: Margin?) -> Bool {
+// **A branch gains a place with that many more members, or any more, and with no fewer.** If it's
+// out of reach, no membership would even give the chance of it. `other` is any answer that would
+// pass the check.
+pub spec fn is_true_gain(allocation: Allocation, at: Int, margin: Margin) -> Bool {
   if not (0 <= at < allocation.shares.size) { return false }
   members = allocation.council.branches[at].members
   held = allocation.shares[at].places
-  is_reachable = if margin is some(gain) {
-    gain.members > 0 and can_have(allocation.council, at, members + gain.members)
+  countable = Int.max_value() - allocation.council.branches.sum(branch => branch.members)
+  is_reachable = match margin {
+    :outright(gain, _) => gain > 0 and can_have(allocation.council, at, members + gain)
+    :tie_only => makes_tie(allocation, at, members + countable, held)
+    :out_of_reach => true
   }
 
   is_reachable and every other: Allocation {
     if is_rerun(other, race_of(allocation), at) {
       added = other.council.branches[at].members - members
-      (other.shares[at].places > held) == (margin is some(gain) and added >= gain.members)
+      (other.shares[at].places > held) == (margin is :outright(gain, _) and added >= gain)
         and marks_tie(margin, added, held, other.shares[at])
-        and if margin is none { at_best(other.shares[at]) <= at_best(allocation.shares[at]) }
+        and if margin is :out_of_reach {
+          at_best(other.shares[at]) <= at_best(allocation.shares[at])
+        }
     }
   }
 }
 
 // **The same for losing one.**
-pub spec fn is_true_loss(allocation: Allocation, at: Int, margin: Margin?) -> Bool {
+pub spec fn is_true_loss(allocation: Allocation, at: Int, margin: Margin) -> Bool {
   if not (0 <= at < allocation.shares.size) { return false }
   members = allocation.council.branches[at].members
   held = at_best(allocation.shares[at]) - 1
-  is_reachable = if margin is some(loss) {
-    loss.members > 0 and can_have(allocation.council, at, members - loss.members)
+  is_reachable = match margin {
+    :outright(loss, _) => loss > 0 and can_have(allocation.council, at, members - loss)
+    :tie_only => makes_tie(allocation, at, 1, held)
+    :out_of_reach => true
   }
 
   is_reachable and every other: Allocation {
     if is_rerun(other, race_of(allocation), at) {
       lost = members - other.council.branches[at].members
-      (at_best(other.shares[at]) <= held) == (margin is some(loss) and lost >= loss.members)
+      (at_best(other.shares[at]) <= held) == (margin is :outright(loss, _) and lost >= loss)
         and marks_tie(margin, lost, held, other.shares[at])
-        and if margin is none { other.shares[at].places >= allocation.shares[at].places }
+        and if margin is :out_of_reach { other.shares[at].places >= allocation.shares[at].places }
     }
   }
 }
 
 // A margin is marked just if a change of one member less leaves the branch tied for that place.
-spec fn marks_tie(margin: Margin?, change: Int, held: Int, share: Share) -> Bool {
-  if margin is some(found) and change == found.members - 1 {
-    found.passes_tie == (change > 0 and share.places == held and share.is_tied)
+spec fn marks_tie(margin: Margin, change: Int, held: Int, share: Share) -> Bool {
+  if margin is :outright(members, passes_tie) and change == members - 1 {
+    passes_tie == (change > 0 and share.places == held and share.is_tied)
   }
+}
+
+// Whether this many members would be accepted, and put the branch in a new tie for that place.
+spec fn makes_tie(allocation: Allocation, at: Int, members: Int, held: Int) -> Bool {
+  can_have(allocation.council, at, members)
+    and not allocation.shares[at].is_tied
+    and every other: Allocation {
+      if is_rerun(other, race_of(allocation), at)
+          and other.council.branches[at].members == members {
+        other.shares[at].places == held and other.shares[at].is_tied
+      }
+    }
 }
 
 pub spec fn are_true_margins(allocation: Allocation, all_margins: [Margins]) -> Bool {
@@ -86,7 +112,7 @@ pub fn of(allocation: Allocation) -> List<Margins> {
   })
 }
 
-fn to_gain(allocation: Allocation, rivals: Rivals, at: Size) -> Margin? {
+fn to_gain(allocation: Allocation, rivals: Rivals, at: Size) -> Margin {
   proved require are_rivals(allocation, rivals) and at < allocation.shares.size
   claim is_true_gain(allocation, at, result)
 
@@ -94,14 +120,14 @@ fn to_gain(allocation: Allocation, rivals: Rivals, at: Size) -> Margin? {
   proof first_holder_is_weakest(allocation, rivals.holders, at)
   branch = allocation.council.branches[at]
   held = allocation.shares[at].places
-  if branch.cap == held { return none }
+  if branch.cap == held { return :out_of_reach }
 
-  rival = try first_other(rivals.holders, at)
+  rival = first_other(rivals.holders, at) else return :out_of_reach
   countable = Int.max_value() - allocation.council.members()
   margin_to(:wins, countable, allocation, at, held, rival)
 }
 
-fn to_lose(allocation: Allocation, rivals: Rivals, at: Size) -> Margin? {
+fn to_lose(allocation: Allocation, rivals: Rivals, at: Size) -> Margin {
   proved require are_rivals(allocation, rivals) and at < allocation.shares.size
   claim is_true_loss(allocation, at, result)
 
@@ -109,9 +135,9 @@ fn to_lose(allocation: Allocation, rivals: Rivals, at: Size) -> Margin? {
   proof first_challenger_is_strongest(allocation, rivals.challengers, at)
   branch = allocation.council.branches[at]
   held = allocation.shares[at].most() - 1
-  if held < branch.minimum { return none }
+  if held < branch.minimum { return :out_of_reach }
 
-  rival = try first_other(rivals.challengers, at)
+  rival = first_other(rivals.challengers, at) else return :out_of_reach
   can_empty = allocation.council.with_members(at, 0) is not none
   most_lost = if can_empty { branch.members } else { branch.members - 1 }
   margin_to(:loses, most_lost, allocation, at, held, rival)
@@ -127,10 +153,16 @@ fn margin_to(
   at: Size,
   held: Count,
   rival: Rival,
-) -> Margin? {
+) -> Margin {
   proved require goal != :ties and is_between(allocation, at, held, rival)
-  claim if result is some(margin) {
-    1 <= margin.members <= limit and not (margin.members == 1 and margin.passes_tie)
+  claim if result is :outright(members, passes_tie) {
+    1 <= members <= limit and not (members == 1 and passes_tie)
+  }
+
+  claim if result is :tie_only {
+    limit > 0
+      and not allocation.shares[at].is_tied
+      and (goal == :wins or limit < allocation.council.branches[at].members)
   }
 
   claim every other: Allocation {
@@ -139,16 +171,22 @@ fn margin_to(
       change = if goal == :wins { added } else { -added }
       share = other.shares[at]
       is_enough = if goal == :wins { share.places > held } else { at_best(share) <= held }
+      is_tie = share.places == held and share.is_tied
       if 0 < change <= limit {
-        is_enough == (result is some(margin) and change >= margin.members)
+        is_enough == (result is :outright(members, _) and change >= members)
           and marks_tie(result, change, held, share)
+          and (if result is :tie_only and change == limit { is_tie })
+          and if result is :out_of_reach and is_tie { allocation.shares[at].is_tied }
       }
     }
   }
 
   now = allocation.council.branches[at].members
   step = if goal == :wins { 1 } else { -1 }
-  if limit == 0 or outcome(allocation, at, now + step * limit, held, rival) != goal { return none }
+  if limit == 0 { return :out_of_reach }
+  at_limit = outcome(allocation, at, now + step * limit, held, rival)
+  if at_limit == :ties and not allocation.shares[at].is_tied { return :tie_only }
+  if at_limit != goal { return :out_of_reach }
 
   var too_small = 0, enough = limit, passes_tie = false
   while enough - too_small > 1 {
@@ -176,7 +214,7 @@ fn margin_to(
     }
   }
 
-  Margin { members: enough, passes_tie }
+  :outright(enough, passes_tie)
 }
 
 // Whether the branch may compete for the place after its first `held`.

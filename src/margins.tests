@@ -3,8 +3,8 @@ import ./model
 import ./samples { LargeCouncil, SmallCouncil, unlimited }
 
 fn margins(method: Method, council: Council) -> List<Margins> { of(Allocation.of(council, method)) }
-fn clear(members: Count) -> Margin { Margin { members, passes_tie: false } }
-fn past_tie(members: Count) -> Margin { Margin { members, passes_tie: true } }
+fn clear(members: Count) -> Margin { :outright(members, false) }
+fn past_tie(members: Count) -> Margin { :outright(members, true) }
 
 test "margins that were worked out by hand" {
   // A has 2 places and B has 1. B's second is level with A's at 101 members, and its first is level
@@ -22,7 +22,7 @@ test "one member settles a tie either way" {
 
 test "a branch that's held by a limit, or has no rival, has no margin" {
   method = each(Method.all)
-  fixed = Margins { to_gain: none, to_lose: none }
+  fixed = Margins { to_gain: :out_of_reach, to_lose: :out_of_reach }
   pinned = Branch { name: "B", members: 50, minimum: 2, cap: 2 }
   expect margins(method, Council(5, unlimited([10]) + [pinned])) == [fixed, fixed]
 }
@@ -33,7 +33,7 @@ test "Adams only takes a branch's one place when it has no members left" {
 
 test "no number of members takes another branch's first place under Huntington-Hill" {
   council = Council(2, unlimited([0, 1, 1]))
-  expect margins(:huntington_hill, council)[1].to_gain is none
+  expect margins(:huntington_hill, council)[1].to_gain is :out_of_reach
   expect modeled_share(:huntington_hill, council, 1, 2_001) == Share { places: 1 }
 }
 
@@ -54,14 +54,15 @@ test "margins agree with changing one member at a time" (
   now = model.shares(method, council.size, council.branches)[at]
   found = margins(method, council)[at]
 
-  var to_lose: Margin? = none, before = now
+  var to_lose: Margin = :out_of_reach, before = now
   for lost in 1..=members {
     share = modeled_share(method, council, at, members - lost) else break
     if share.most() < now.most() {
-      to_lose = Margin { members: lost, passes_tie: before != now }
+      to_lose = :outright(lost, before != now)
       break
     }
 
+    if share != now { to_lose = :tie_only }
     before = share
   }
 
@@ -69,18 +70,18 @@ test "margins agree with changing one member at a time" (
 
   // No gain in a small council takes 2,000 members, so that's enough to show that there's none.
   before = now
-  for added in (if found.to_gain is none { 2_000 } else { 1 })..=2_000 {
+  for added in (if found.to_gain is :out_of_reach { 2_000 } else { 1 })..=2_000 {
     share =
       modeled_share(method, council, at, members + added) else panic("more members always fit")
     if share.places > now.places {
-      expect found.to_gain == Margin { members: added, passes_tie: before != now }
+      expect found.to_gain == :outright(added, before != now)
       return
     }
 
     before = share
   }
 
-  expect found.to_gain is none
+  expect found.to_gain is :out_of_reach and before == now
 }
 
 fn share_with(allocation: Allocation, at: Size, members: Count) -> Share {
@@ -96,16 +97,16 @@ test "at any size, Python moves the place at the margin and no sooner" (
   for at, found in of(allocation) {
     now = allocation.shares[at]
     members = allocation.council.branches[at].members
-    if found.to_gain is some(margin) {
-      expect share_with(allocation, at, members + margin.members).places > now.places
-      short = share_with(allocation, at, members + margin.members - 1)
-      expect short.places == now.places and (short != now) == margin.passes_tie
+    if found.to_gain is :outright(margin, passes_tie) {
+      expect share_with(allocation, at, members + margin).places > now.places
+      short = share_with(allocation, at, members + margin - 1)
+      expect short.places == now.places and (short != now) == passes_tie
     }
 
-    if found.to_lose is some(margin) {
-      expect share_with(allocation, at, members - margin.members).most() < now.most()
-      short = share_with(allocation, at, members - margin.members + 1)
-      expect short.most() == now.most() and (short != now) == margin.passes_tie
+    if found.to_lose is :outright(margin, passes_tie) {
+      expect share_with(allocation, at, members - margin).most() < now.most()
+      short = share_with(allocation, at, members - margin + 1)
+      expect short.most() == now.most() and (short != now) == passes_tie
     }
   }
 }
@@ -115,14 +116,20 @@ fn check_nevers(council: Council, method: Method) {
   allocation = Allocation.of(council, method)
   for at, found in of(allocation) {
     now = allocation.shares[at]
-    if found.to_gain is none {
-      most = Int.max_value() - council.members() + council.branches[at].members
-      expect share_with(allocation, at, most) == now
+    most = Int.max_value() - council.members() + council.branches[at].members
+    match found.to_gain {
+      :outright(_, _) => {}
+      :tie_only => expect not now.is_tied
+        and share_with(allocation, at, most) == Share { ..now, is_tied: true }
+      :out_of_reach => expect share_with(allocation, at, most) == now
     }
 
-    if found.to_lose is none {
-      fewest = if council.with_members(at, 0) is none { 1 } else { 0 }
-      expect share_with(allocation, at, fewest) == now
+    fewest = if council.with_members(at, 0) is none { 1 } else { 0 }
+    match found.to_lose {
+      :outright(_, _) => {}
+      :tie_only => expect share_with(allocation, at, fewest)
+        == Share { places: now.places - 1, is_tied: true }
+      :out_of_reach => expect share_with(allocation, at, fewest) == now
     }
   }
 }
@@ -142,8 +149,13 @@ test "a gain is never only once it would take more members than can be counted" 
 
   // With one more, it could only draw level.
   crowded = Council(1, unlimited([half - 1, half - 3, 1]))
-  expect margins(method, crowded)[1].to_gain is none
+  expect margins(method, crowded)[1].to_gain is :tie_only
   check_nevers(crowded, method)
+
+  // With two more, it couldn't even do that.
+  full = Council(1, unlimited([half - 1, half - 3, 2]))
+  expect margins(method, full)[1].to_gain is :out_of_reach
+  check_nevers(full, method)
 }
 
 test "a branch can't lose its last member if that would leave the council unfilled" {
@@ -151,8 +163,13 @@ test "a branch can't lose its last member if that would leave the council unfill
   method = each(Method.all)
   small = Branch { name: "B", members: 1, cap: 2 }
   needed = Council(3, unlimited([1]) + [small])
-  expect margins(method, needed)[0].to_lose is none
+  expect margins(method, needed)[0].to_lose is :out_of_reach
   check_nevers(needed, method)
+
+  // If A is larger, it can fall into that tie and no further.
+  larger = Council(3, unlimited([2]) + [small])
+  expect margins(method, larger)[0].to_lose is :tie_only
+  check_nevers(larger, method)
 
   spare = Council(3, unlimited([1]) + [Branch { ..small, cap: 3 }])
   expect margins(method, spare)[0].to_lose == clear(1)

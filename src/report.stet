@@ -77,9 +77,13 @@ fn margins_text(both: Margins) -> Text {
   "{margin_text("+", both.to_gain)} / {margin_text("-", both.to_lose)}"
 }
 
-fn margin_text(sign: Str, margin: Margin?) -> Text {
-  Margin { members, passes_tie } = margin else return "never"
-  "{sign}{members.with_commas()}{if passes_tie { "*" } else { "" }}"
+fn margin_text(sign: Str, margin: Margin) -> Text {
+  match margin {
+    :outright(members, passes_tie) =>
+      "{sign}{members.with_commas()}{if passes_tie { "*" } else { "" }}"
+    :tie_only => "tie only"
+    :out_of_reach => "never"
+  }
 }
 
 fn contests_section(allocations: [Allocation], all_margins: [List<Margins>]) -> Text {

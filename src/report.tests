@@ -170,12 +170,12 @@ fn plain_share(share: Share) -> Text {
   if share.is_tied { "{share.places} or {share.places + 1}" } else { "{share.places}" }
 }
 
-fn plain_margin(sign: Str, margin: Margin?) -> Text {
-  found = margin else return "never"
-  if found.passes_tie {
-    "{sign}{found.members.with_commas()}*"
-  } else {
-    "{sign}{found.members.with_commas()}"
+fn plain_margin(sign: Str, margin: Margin) -> Text {
+  match margin {
+    :outright(members, true) => "{sign}{members.with_commas()}*"
+    :outright(members, false) => "{sign}{members.with_commas()}"
+    :tie_only => "tie only"
+    :out_of_reach => "never"
   }
 }
 

@@ -1,6 +1,8 @@
 // Why no margin lies outside the range that's searched.
 part of margins
 
+spec fn is_better(a: Share, b: Share) -> Bool { a.places > b.places or at_best(a) > at_best(b) }
+
 // A gain takes more members, as many as can be counted, and another branch with a place to lose.
 proof fn gains_are_in_range(allocation: Allocation, at: Size) {
   require at < allocation.shares.size
@@ -12,7 +14,7 @@ proof fn gains_are_in_range(allocation: Allocation, at: Size) {
     if is_rerun(other, race_of(allocation), at) {
       added = other.council.branches[at].members - branches[at].members
       added <= Int.max_value() - branches.sum(branch => branch.members)
-        and if other.shares[at].places > allocation.shares[at].places { added > 0 and has_holder }
+        and if is_better(other.shares[at], allocation.shares[at]) { added > 0 and has_holder }
     }
   } by {
     prove other.council.branches == branches.with_item_at(at, other.council.branches[at])
@@ -41,7 +43,7 @@ proof fn losses_are_in_range(allocation: Allocation, at: Size) {
     if is_rerun(other, race_of(allocation), at) {
       members = other.council.branches[at].members
       can_have(allocation.council, at, members)
-        and if at_best(other.shares[at]) < at_best(allocation.shares[at]) {
+        and if is_better(allocation.shares[at], other.shares[at]) {
           members < branches[at].members and has_challenger
         }
     }
@@ -59,7 +61,7 @@ proof fn keeps_unwanted_places(allocation: Allocation, at: Size, other: Allocati
   require is_rerun(other, race_of(allocation), at)
   require every i in 0..allocation.shares.size { i == at or not has_room(allocation, i) }
 
-  claim at_best(other.shares[at]) >= at_best(allocation.shares[at])
+  claim not is_better(allocation.shares[at], other.shares[at])
 
   standings.within_limits(other, at)
   spec (possible, certain) =
