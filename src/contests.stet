@@ -141,6 +141,8 @@ fn closest_first(all_margins: [Margins]) -> List<Change> {
   var changes = List<Change>()
   for at, margins in all_margins {
     invariant every change in changes { change.at < at and is_margin(all_margins, change) }
+
+    // No margin so far has been left out.
     invariant every change: Change {
       if change.at < at and is_margin(all_margins, change) { changes.has(change) }
     }

@@ -29,6 +29,8 @@ proof fn does_no_worse(a: Allocation, b: Allocation, i: Size, j: Size) {
   claim a.shares[i].places <= b.shares[j].places and at_best(a.shares[i]) <= at_best(b.shares[j])
 
   spec race = Race { ..race_of(a), branches: b.council.branches }
+
+  // The quotas still add up in the other order.
   permutation_sum(a.council.branches, race.branches, branch => exact_quota(branch, a.rate))
 
   spec share = a.shares[i]
@@ -74,7 +76,6 @@ proof fn stays_ahead(allocation: Allocation, branches: [Branch], i: Int, j: Int,
   permutation_sum(allocation.council.branches, branches, branch => places_of(allocation, branch))
   prove allocation.council.branches.map(branch => places_of(allocation, branch))
     == standings.certain_places(allocation)
-  prove certain[j] == allocation.shares[i].places
   permutation_has_same_items(allocation.council.branches, branches)
   prove every k, branch in branches {
     certain[k] >= branch.minimum
@@ -82,7 +83,6 @@ proof fn stays_ahead(allocation: Allocation, branches: [Branch], i: Int, j: Int,
         leads(race, Bid { branch: branches[j], held }, Bid { branch, held: certain[k] }, strictly)
       }
   } by {
-    prove allocation.council.branches.has(branch)
     if allocation.council.branches.find(branch) is some(at) and certain[k] < branch.ceiling() {
       standings.winners_lead(allocation, i, held, at, certain[k])
     }

@@ -138,6 +138,8 @@ pub proof fn winners_lead(allocation: Allocation, i: Int, i_held: Int, j: Int, j
   spec last = Bid { ..winner, held: max(i_held, i_share.places - 1) }
   spec next = Bid { ..loser, held: j_share.places }
   turns.ranks_in_order(method, rate, last, winner, next)
+
+  // The winner's earlier places rank higher still, and the loser's later ones lower.
   if i_held < last.held { turns.later_places_rank_lower(method, rate, winner, last) }
   if next.held < j_held { turns.later_places_rank_lower(method, rate, next, loser) }
   turns.ranks_in_order(method, rate, next, winner, loser)
@@ -228,6 +230,8 @@ pub proof fn members_never_hurt(before: Allocation, after: Allocation, at: Size)
   spec (race, share) = (race_of(before), before.shares[at])
   if share.places > race.branches[at].minimum {
     spec held = certain_places(before).with_item_at(at, share.places - 1)
+
+    // It was ahead for its last place, so it still wins that.
     holder_is_ahead(before, at, share.places - 1)
     ahead_wins(race, at, held, true, after)
   }

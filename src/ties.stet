@@ -81,6 +81,8 @@ pub fn joint_move(before: Allocation, after: Allocation) -> JointMove? {
 
 // The branches all have to be tied. They do worst if the rest of the tie wins all that it can.
 fn places_between(allocation: Allocation, branches: [Size]) -> Range {
+  claim result.most <= certain_total(allocation, branches) + allocation.open_places
+
   certain = branches.sum(at => allocation.shares[at].places)
   prove certain == certain_total(allocation, branches)
   rest = allocation.shares.count(share => share.is_tied) - branches.size

@@ -156,6 +156,7 @@ pub proof fn growth_keeps_rank(
     prove lead * new_rate.members <= new_lead * rate.members
     prove if lead > 0 { new_lead > 0 }
   } else {
+    // The grown bid ranks no lower than the old one, and the rival's hasn't moved.
     ranks_in_order(method, rate, rival, bid, grown)
   }
 }
