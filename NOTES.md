@@ -4,7 +4,9 @@
 - **How does largest remainder meet minimums and caps?** There's no one standard way. Here every
   branch's quota is its members times one common rate, raised to its minimum or lowered to its cap,
   and the rate is the one at which the quotas add up to the council's size. Those quotas are then
-  rounded in the usual way.
+  rounded in the usual way. So a limit that a branch would have met anyway can move a place between
+  two others. With 18, 5 and 2 members, 8 places go 6, 1 and 1, but with a minimum of 1 for the
+  smallest they go 5, 2 and 1. The alternative is to round first, and only apply a limit that's broken.
 - **Is a minimum a floor, or a bonus on top of a branch's share?** Here it's a floor.
 - **What if Adams and Huntington-Hill can't give every branch its first place?** Both divide by zero
   for a first place, so it comes before anyone's second. If there are too few to go round, the
@@ -14,7 +16,13 @@
 - **Is it a contest if one branch's members move a place between two others?** Largest remainder
   allows that. With 50, 5 and 9 members and 3 places, if the 5 fall to 2, the 9 lose their place to
   the 50. Here a contest is a branch winning or losing a place by its own members, so that change
-  isn't listed, though it's smaller than two that are.
+  isn't listed, though it's smaller than two that are. In about one ordinary council in twenty, such
+  a change is smaller than the third contest listed.
+- **Should a row named Total be refused?** Here it's a branch like any other, so a spreadsheet's
+  totals row takes about half the places, with no warning. Refusing it would rule out that name.
+- **Are names that only look alike the same branch?** Here they aren't. `North East` is counted twice
+  if one copy has two spaces, a no-break space or an invisible character in it. They could be refused
+  as a repeat.
 
 ## Rules that must always hold
 1. Every allocation adds up to the council's size, however its tie is settled.
@@ -43,6 +51,7 @@
 - In a larger council, a branch loses out if its certain places fall, or the most that it could get
   does. Branches that stay tied for the same place are judged together, by the same rule. If the
   caps leave no room for a larger council, the report says so.
-- An unknown column is refused, so that a misspelled `cap` isn't ignored. So is a branch that's listed
-  twice, even in another case. Counts are plain digits, with no thousands separators.
+- An unknown column is refused, so that a misspelled `cap` isn't ignored, and so is one with no
+  heading, even if it's empty. So is a branch that's listed twice, even in another case. Counts are
+  plain digits, with no thousands separators.
 - The file has to be UTF-8, and may be separated by commas, semicolons, tabs or bars.

@@ -42,7 +42,8 @@ would then be tied for one, the report says `C, D and E together 2 → 1`.
 It exits with 0 after a report, 1 if the council is refused, 2 for a wrong option or file, 3 if
 output was lost, and 4 if an allocation failed its check, which would be a bug.
 
-200 branches take about half a second, 1,000 about five seconds and 3,000 about half a minute.
+200 branches take about half a second, 1,000 about five seconds, 3,000 about half a minute and
+10,000 two or three minutes.
 
 ## How sure you can be
 src/methods.py works out each allocation with Python's `fractions`, in a sandbox. Nothing is proved
@@ -73,13 +74,15 @@ about it, so **its answer is checked on every call**, and there's no report if t
   loses its branch a place, and lists just the branches whose shares change, with their true
   figures. The count of those left out that are as close as the last is right. A change that only
   moves a place between two other branches isn't counted as a contest (see NOTES.md).
-- A council is refused only if no allocation could fit it, or its members total 2^63 or more. The
-  reason that's picked is true, and so are its figures and the branch that it names.
-- Comparing an allocation with the larger council's lists each branch whose own share is worse,
-  once, with its true figures, and no other branch by itself. If nobody is listed, then however
-  today's tie is settled, the larger council's can be settled so that everyone keeps their places.
-- Branches that are listed `together` are just those that stay tied for the same place, and no way
-  of settling the tie takes them outside the figures given.
+- A council is refused only if no allocation could fit it, or its members total 2^63 or more. For
+  this, a branch with no members can hold only its minimum. The reason that's picked is true, and so
+  are its figures and the branch that it names.
+- Comparing an allocation with the larger council's lists just the branches whose own shares are
+  worse, once each, with their true figures. It may also list some `together`, and then one of their
+  figures falls. If nobody is listed, then however today's tie is settled, the larger council's can
+  be settled so that everyone keeps their places.
+- Branches that are listed `together`, there or in a contest, are just those that stay tied for the
+  same place. No way of settling the tie takes them outside the figures given.
 
 The proofs start from the list of branches and stop at the figures. They're about runs that finish,
 and don't rule out a crash.
