@@ -1,23 +1,6 @@
 # Notes
 
 ## Open questions about the spec
-- **How does largest remainder meet minimums and caps?** There's no one standard way. Here every
-  branch's quota is its members times one common rate, raised to its minimum or lowered to its cap,
-  and the rate is the one at which the quotas add up to the council's size. Those quotas are then
-  rounded in the usual way. So a limit that a branch would have met anyway can move a place between
-  two others. With 18, 5 and 2 members, 8 places go 6, 1 and 1, but with a minimum of 1 for the
-  smallest they go 5, 2 and 1. The alternative is to round first, and only apply a limit that's broken.
-- **Is a minimum a floor, or a bonus on top of a branch's share?** Here it's a floor.
-- **What if Adams and Huntington-Hill can't give every branch its first place?** Both divide by zero
-  for a first place, so it comes before anyone's second. If there are too few to go round, the
-  larger branches get them, and only branches of equal size tie.
-- **Does a tie refuse the allocation?** Here it doesn't. The other places are awarded, the tied ones
-  are shown as open, and the command exits with 0.
-- **Is it a contest if one branch's members move a place between two others?** Largest remainder
-  allows that. With 50, 5 and 9 members and 3 places, if the 5 fall to 2, the 9 lose their place to
-  the 50. Here a contest is a branch winning or losing a place by its own members, so that change
-  isn't listed, though it's smaller than two that are. In about one ordinary council in twenty, such
-  a change is smaller than the third contest listed.
 - **Should a row named Total be refused?** Here it's a branch like any other, so a spreadsheet's
   totals row takes about half the places, with no warning. Refusing it would rule out that name.
 - **Are names that only look alike the same branch?** Here they aren't. `North East` is counted twice
@@ -38,6 +21,14 @@
    and who loses.
 
 ## Other rules
+- Largest remainder uses one common rate within the limits. README.md has an example.
+- A minimum is a floor, and not a bonus on top of a branch's share.
+- Under Adams and Huntington-Hill, every first place comes before anyone's second. If there are too
+  few to go round, the larger branches get them, and only branches of equal size tie.
+- A tie is reported, with exit 0. The other places are awarded, and the tied ones are shown as open.
+- A contest is a branch winning or losing a place by its own members. Under largest remainder, a
+  change can also move a place between two others, and that isn't listed, however small it is. With
+  50, 5 and 9 members and 3 places, if the 5 fall to 2, the 9 lose their place to the 50.
 - A branch with no members gets its minimum and no more, even if that leaves the council unfilled
   and so refused.
 - Branches are listed largest first, and then by name, whatever their order in the file.
@@ -54,4 +45,5 @@
 - An unknown column is refused, so that a misspelled `cap` isn't ignored, and so is one with no
   heading, even if it's empty. So is a branch that's listed twice, even in another case. Counts are
   plain digits, with no thousands separators.
-- The file has to be UTF-8, and may be separated by commas, semicolons, tabs or bars.
+- The file has to be UTF-8, and may be separated by commas, semicolons, tabs or bars. Its lines end
+  in LF or CR LF, and CR alone is refused.

@@ -39,6 +39,12 @@ if no other branch changes. The `*` says that 675 fewer would make an exact tie.
 Branches can stay tied and still gain or lose between them. If three are tied for two places, and
 would then be tied for one, the report says `C, D and E together 2 → 1`.
 
+Largest remainder uses one common rate within the limits. Each branch's quota is its members times
+that rate, raised to its minimum or lowered to its cap, and the rate is the one at which the quotas
+add up to the council's size. They're then rounded in the usual way. So a limit that a branch would
+have met anyway can move a place between two others. With 18, 5 and 2 members, 8 places go 6, 1 and
+1, but with a minimum of 1 for the smallest they go 5, 2 and 1.
+
 It exits with 0 after a report, 1 if the council is refused, 2 for a wrong option or file, 3 if
 output was lost, and 4 if an allocation failed its check, which would be a bug.
 

@@ -95,7 +95,6 @@ test "the contests agree with trying every change in turn" (
   }
 }
 
-// This is an open question in NOTES.md.
 test "a change that only moves a place between two other branches isn't a contest" {
   allocation = Allocation.of(Council(3, unlimited([50, 5, 9])), :largest_remainder)
   found = closest(allocation, margins.of(allocation), 3)

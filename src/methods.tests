@@ -46,6 +46,13 @@ test "a minimum is a floor, and what a cap frees goes to the others" {
   expect places(each(Method.all), 12, branches) == "4 4 2 2 0"
 }
 
+test "largest remainder uses one common rate, so a minimum that's already met can move a place" {
+  var branches = unlimited([18, 5, 2])
+  expect places(:largest_remainder, 8, branches) == "6 1 1"
+  branches[2].minimum = 1
+  expect places(:largest_remainder, 8, branches) == "5 2 1"
+}
+
 test "branches of different sizes can tie exactly" {
   expect places(:largest_remainder, 2, unlimited([3, 1])) == "1+ 0+"
   expect places(:dhondt, 2, unlimited([2, 1])) == "1+ 0+"

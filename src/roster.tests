@@ -46,6 +46,7 @@ test "each mistake is explained, with its line" {
   expect reason_for("branch,members,cap\nNorth,1,x")
     == `line 2: cap has to be a whole number from 0 to 9223372036854775807, not "x"`
   expect reason_for("branch,members\n\"North,1") == "line 2: a quote isn't closed"
+  expect reason_for("branch,members\rNorth,1\r") == "line 1: a CR isn't followed by an LF"
 }
 
 test "a damaged file is read or refused, and never panics" (position: u8, damage: Text) {
