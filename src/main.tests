@@ -50,6 +50,18 @@ test "bad input and bad options exit with 2" with scenarios {
   })
 }
 
+test "a branch that's pasted in twice is refused, though the copies only look alike"
+    with scenarios {
+  with_tool(() => {
+    expect run_command("--size 6", input: "branch,members\nNorth East,100\nB,50\nNorth  East,100\n")
+      == refusal(2, "line 4: North  East is listed twice")
+
+    disguised = "north \u{200b}\u{a0}ea\u{ad}st \u{2060}"
+    expect run_command("--size 6", input: "branch,members\n{disguised},90\nB,50\nNorth East,100\n")
+      == refusal(2, "line 4: North East is listed twice")
+  })
+}
+
 test "the order of the file makes no difference" (small: SmallCouncil, seed: Int) with scenarios {
   council = small.build()
   var rows = council.branches.map(branch => {
