@@ -1,4 +1,5 @@
 import random
+import unicode
 
 fn reason_for(text: Str) -> Text {
   _ = read(text) catch e { return e.reason() }
@@ -79,3 +80,73 @@ test "any branches read back, with any separator and order of columns" (
 }
 
 fn cell_for(limit: Count?) -> Text { limit.map(count => "{count}") else "" }
+
+const invisibles = "\u{ad}\u{200b}\u{200c}\u{200d}\u{2060}\u{feff}"
+
+const spaces = " \u{a0}\u{1680}\u{2000}\u{2001}\u{2002}\u{2003}\u{2004}\u{2005}\u{2006}\u{2007}"
+  + "\u{2008}\u{2009}\u{200a}\u{202f}\u{205f}\u{3000}"
+
+// Up to two of the characters.
+fn a_few_of(chars: Str, edit rng: random.Rng) -> Text {
+  var text = ""
+  for _ in 0..rng.below(3) { text.push_char(one_of(chars, edit rng)) }
+  text
+}
+
+fn one_of(chars: Str, edit rng: random.Rng) -> Char {
+  rng.choice(chars.char_list()) else panic("there are characters to choose from")
+}
+
+// Another way to type the same name.
+fn retyped(name: Str, edit rng: random.Rng) -> Text {
+  spelling = if rng.below(2) == 0 { unicode.nfc(name) } else { unicode.nfd(name) }
+  var typed = a_few_of(spaces + invisibles, edit rng)
+  for char in spelling.chars {
+    if char == ' ' {
+      typed.push_char(one_of(spaces, edit rng))
+      typed.add(a_few_of(spaces + invisibles, edit rng))
+    } else {
+      typed.push_char(if rng.below(2) == 0 { char } else { unicode.upper_char(char) })
+      typed.add(a_few_of(invisibles, edit rng))
+    }
+  }
+
+  typed + a_few_of(spaces + invisibles, edit rng)
+}
+
+// These are all different branches.
+table Place  | spelling: Str {
+  north_east | "north east"
+  northeast  | "northeast"
+  hyphenated | "north-east"
+  accented   | "évry"
+  plain      | "evry"
+}
+
+test "a file is refused just if a branch is repeated, however and wherever it's typed" (
+  first: Place,
+  others: [Place?; 4],
+  seed: Int,
+) {
+  places = [first] + others.filter_map(other => other)
+  var rng = random.new(seed), text = "branch,members\n", branches = List<Branch>()
+  for place in places {
+    typed = retyped(place.spelling, edit rng)
+    text.add("{typed},1\n")
+    branches.push(Branch { name: unicode.trim(typed), members: 1 })
+  }
+
+  for at, place in places {
+    if places[..at].has(place) {
+      expect reason_for(text) == "line {at + 2}: {branches[at].name} is listed twice"
+      return
+    }
+  }
+
+  expect read(text) == branches
+}
+
+test "a name that's only spaces and invisible characters is no name" (seed: Int) {
+  var rng = random.new(seed)
+  expect reason_for("branch,members\n{retyped("", edit rng)},1") == "line 2: the branch has no name"
+}
