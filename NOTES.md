@@ -3,9 +3,6 @@
 ## Open questions about the spec
 - **Should a row named Total be refused?** Here it's a branch like any other, so a spreadsheet's
   totals row takes about half the places, with no warning. Refusing it would rule out that name.
-- **Are names that only look alike the same branch?** Here they aren't. `North East` is counted twice
-  if one copy has two spaces, a no-break space or an invisible character in it. They could be refused
-  as a repeat.
 
 ## Rules that must always hold
 1. Every allocation adds up to the council's size, however its tie is settled.
@@ -19,6 +16,7 @@
    If nobody is named, everyone can keep their places, however today's tie is settled.
 8. The closest contests are the smallest margins. Each one really moves a place, and says who wins
    and who loses.
+9. A file with a repeated branch never gets a report, in whatever order its rows come.
 
 ## Other rules
 - Largest remainder uses one common rate within the limits. README.md has an example.
@@ -43,7 +41,10 @@
   does. Branches that stay tied for the same place are judged together, by the same rule. If the
   caps leave no room for a larger council, the report says so.
 - An unknown column is refused, so that a misspelled `cap` isn't ignored, and so is one with no
-  heading, even if it's empty. So is a branch that's listed twice, even in another case. Counts are
-  plain digits, with no thousands separators.
+  heading, even if it's empty. Counts are plain digits, with no thousands separators.
+- To compare names, U+00AD, U+200B, U+200C, U+200D, U+2060 and U+FEFF are left out first. Then any
+  run of spaces, of whatever kind, counts as one, and spaces at either end, case and the way an accent
+  was typed are ignored. A repeat is refused at its later line, and a name with nothing left is
+  refused as no name. Names are printed and ordered as typed, without the spaces at either end.
 - The file has to be UTF-8, and may be separated by commas, semicolons, tabs or bars. Its lines end
   in LF or CR LF, and CR alone is refused.

@@ -45,6 +45,11 @@ add up to the council's size. They're then rounded in the usual way. So a limit 
 have met anyway can move a place between two others. With 18, 5 and 2 members, 8 places go 6, 1 and
 1, but with a minimum of 1 for the smallest they go 5, 2 and 1.
 
+A branch that's listed twice is refused, even if the copies differ in case, in how an accent was
+typed, in the kind or number of spaces between words, or by the invisible characters that NOTES.md
+lists. **Repeats that are spelled differently aren't noticed:** North East and Northeast are two
+branches.
+
 It exits with 0 after a report, 1 if the council is refused, 2 for a wrong option or file, 3 if
 output was lost, and 4 if an allocation failed its check, which would be a bug.
 
@@ -89,9 +94,11 @@ about it, so **its answer is checked on every call**, and there's no report if t
   be settled so that everyone keeps their places.
 - Branches that are listed `together`, there or in a contest, are just those that stay tied for the
   same place. No way of settling the tie takes them outside the figures given.
+- No two branches that are read from a file have names that compare as the same. How names are
+  compared, and that a good file is accepted, are only tested.
 
-The proofs start from the list of branches and stop at the figures. They're about runs that finish,
-and don't rule out a crash.
+Apart from that last one, the proofs start from the list of branches and stop at the figures. They're
+about runs that finish, and don't rule out a crash.
 
 **Checked on every call:** the quotas that largest remainder rounds add up to the council's size.
 
@@ -101,7 +108,8 @@ and don't rule out a crash.
   and each `never`, and about the branches in another order.
 - That the `together` figures are as narrow as they can be, and that they're given whenever they
   change in a contest, or their lower figure falls in a larger council.
-- Reading the file, including generated files with their columns in any order.
+- Reading the file, including generated files with their columns in any order, and their names
+  retyped with other spaces, cases, accents and invisible characters.
 - The wording of a refusal, and printing the report. On generated councils, the shares, ties,
   margins, contests and losers are each looked for under the right branch and method.
 

@@ -33,26 +33,38 @@ pub fn RosterError.reason(self) -> Text {
   "line {@line}: {detail}"
 }
 
+// No branch is counted twice, wherever its rows stand.
+spec fn has_no_repeats(branches: [Branch]) -> Bool {
+  every i in 0..branches.size {
+    every j in 0..i { key_for(branches[i].name) != key_for(branches[j].name) }
+  }
+}
+
 pub fn read(text: Str) -> List<Branch> {
+  claim if succeeds { has_no_repeats(result) }
+
   read_rows(text) catch csv.ParseError(e) {
     fail RosterError { line: e.line, mistake: :not_csv(e.kind) }
   }
 }
 
 fn read_rows(text: Str) -> List<Branch> {
+  claim if succeeds { has_no_repeats(result) }
+
   var rows = csv.named_reader(text, csv.guess_separator(text))
   rows.rename_columns(name => name.trim().lower_ascii())
   check_header(rows)
 
   var branches = List<Branch>(), names = Set<Text>()
   while rows.next() {
+    invariant has_no_repeats(branches)
+    invariant every branch in branches { names.has(key_for(branch.name)) }
+
     // Spreadsheets export an empty row as bare separators.
     if rows.row.all(cell => cell.is_blank()) { continue }
 
     branch = read_branch(rows)
-    if not names.add(unicode.name_key(branch.name)) {
-      fail error_at(rows, :repeated_name(branch.name))
-    }
+    if not names.add(key_for(branch.name)) { fail error_at(rows, :repeated_name(branch.name)) }
 
     branches.push(branch)
   }
@@ -74,7 +86,7 @@ fn check_header(rows: csv.Reader) {
 
 fn read_branch(rows: csv.Reader) -> Branch {
   name = cell_in(rows, :branch)
-  if name.is_empty() { fail error_at(rows, :blank_name) }
+  if key_for(name).is_empty() { fail error_at(rows, :blank_name) }
   if name.chars.any(char => char.is_unsafe_to_print()) { fail error_at(rows, :unprintable_name) }
 
   Branch {
@@ -83,6 +95,18 @@ fn read_branch(rows: csv.Reader) -> Branch {
     minimum: if cell_in(rows, :minimum).is_empty() { 0 } else { count_in(rows, :minimum) },
     cap: if cell_in(rows, :cap).is_empty() { none } else { count_in(rows, :cap) },
   }
+}
+
+// Two names are the same if their keys are. A key is only for comparing, and is never printed.
+fn key_for(name: Str) -> Text {
+  var visible = ""
+  for char in name.chars {
+    if char is not '\u{ad}' | '\u{200b}'..='\u{200d}' | '\u{2060}' | '\u{feff}' {
+      visible.push_char(char)
+    }
+  }
+
+  unicode.name_key(unicode.words(visible).join(" "))
 }
 
 // A column that the file leaves out reads as blank.
