@@ -51,20 +51,18 @@ pub fn read(text: Str) -> List<Branch> {
 fn read_rows(text: Str) -> List<Branch> {
   claim if succeeds { has_no_repeats(result) }
 
-  var rows = csv.named_reader(text, csv.guess_separator(text))
-  rows.rename_columns(name => name.trim().lower_ascii())
-  check_header(rows)
-
-  var branches = List<Branch>(), names = Set<Text>()
-  while rows.next() {
+  var sheet = Sheet(text), branches = List<Branch>(), names = Set<Text>()
+  while sheet.rows.next() {
     invariant has_no_repeats(branches)
     invariant every branch in branches { names.has(key_for(branch.name)) }
 
-    // Spreadsheets export an empty row as bare separators.
-    if rows.row.all(cell => cell.is_blank()) { continue }
+    check_row(sheet)
 
-    branch = read_branch(rows)
-    if not names.add(key_for(branch.name)) { fail error_at(rows, :repeated_name(branch.name)) }
+    // Spreadsheets export an empty row as bare separators.
+    if sheet.rows.row.all(cell => cell.is_blank()) { continue }
+
+    branch = read_branch(sheet)
+    if not names.add(key_for(branch.name)) { fail error_at(sheet, :repeated_name(branch.name)) }
 
     branches.push(branch)
   }
@@ -73,27 +71,53 @@ fn read_rows(text: Str) -> List<Branch> {
   branches
 }
 
-fn check_header(rows: csv.Reader) {
+// `csv.named_reader` won't do, since it refuses a row of the wrong length before its name is seen.
+type Sheet { rows: csv.Reader, headings: List<Text> }
+
+// Reads the header.
+fn Sheet.new(text: Str) -> Sheet {
+  var rows = csv.reader(text, csv.guess_separator(text))
+  if not rows.next() {
+    fail RosterError { line: 1, mistake: :missing_column(Column.branch.name) }
+  }
+
+  headings = rows.row.map(cell => cell.trim().lower_ascii())
+  sheet = Sheet { rows, headings }
+  check_header(sheet)
+  sheet
+}
+
+fn check_header(sheet: Sheet) {
+  named = sheet.headings.filter(heading => heading != "")
+  if Set.of(named).size < named.size { fail error_at(sheet, :not_csv(:duplicate_column)) }
+
   // Skipping a column such as "max" would silently drop the limits in it.
-  if rows.names.first_where(name => Column.from_name(name) is none) is some(name) {
-    fail error_at(rows, :unknown_column(name))
+  if sheet.headings.first_where(name => Column.from_name(name) is none) is some(name) {
+    fail error_at(sheet, :unknown_column(name))
   }
 
   for column in [Column.branch, Column.members] {
-    if not rows.names.has(column.name) { fail error_at(rows, :missing_column(column.name)) }
+    if not named.has(column.name) { fail error_at(sheet, :missing_column(column.name)) }
   }
 }
 
-fn read_branch(rows: csv.Reader) -> Branch {
-  name = cell_in(rows, :branch)
-  if key_for(name).is_empty() { fail error_at(rows, :blank_name) }
-  if name.chars.any(char => char.is_unsafe_to_print()) { fail error_at(rows, :unprintable_name) }
+// Refuses a row that can't be a branch or a blank.
+fn check_row(sheet: Sheet) {
+  if sheet.rows.row.size != sheet.headings.size {
+    fail error_at(sheet, :not_csv(:wrong_cell_count))
+  }
+}
+
+fn read_branch(sheet: Sheet) -> Branch {
+  name = cell_in(sheet, :branch)
+  if key_for(name).is_empty() { fail error_at(sheet, :blank_name) }
+  if name.chars.any(char => char.is_unsafe_to_print()) { fail error_at(sheet, :unprintable_name) }
 
   Branch {
     name,
-    members: count_in(rows, :members),
-    minimum: if cell_in(rows, :minimum).is_empty() { 0 } else { count_in(rows, :minimum) },
-    cap: if cell_in(rows, :cap).is_empty() { none } else { count_in(rows, :cap) },
+    members: count_in(sheet, :members),
+    minimum: if cell_in(sheet, :minimum).is_empty() { 0 } else { count_in(sheet, :minimum) },
+    cap: if cell_in(sheet, :cap).is_empty() { none } else { count_in(sheet, :cap) },
   }
 }
 
@@ -109,14 +133,17 @@ fn key_for(name: Str) -> Text {
   unicode.name_key(unicode.words(visible).join(" "))
 }
 
-// A column that the file leaves out reads as blank.
-fn cell_in(rows: csv.Reader, column: Column) -> Text { unicode.trim(rows.get(column.name) else "") }
-
-fn count_in(rows: csv.Reader, column: Column) -> Count {
-  cell = cell_in(rows, column)
-  cell.parse_digits(10) else fail error_at(rows, :not_a_count(column.name, cell))
+// A column that the file or the row leaves out reads as blank.
+fn cell_in(sheet: Sheet, column: Column) -> Text {
+  at = sheet.headings.find(column.name) else return ""
+  unicode.trim(sheet.rows.row.get(at) else return "")
 }
 
-fn error_at(rows: csv.Reader, take mistake: Mistake) -> RosterError {
-  RosterError { line: rows.line, mistake }
+fn count_in(sheet: Sheet, column: Column) -> Count {
+  cell = cell_in(sheet, column)
+  cell.parse_digits(10) else fail error_at(sheet, :not_a_count(column.name, cell))
+}
+
+fn error_at(sheet: Sheet, take mistake: Mistake) -> RosterError {
+  RosterError { line: sheet.rows.line, mistake }
 }

@@ -39,6 +39,10 @@ test "each mistake is explained, with its line" {
   expect reason_for("branch,cap\nNorth,1") == "line 1: there's no column named members"
   expect reason_for("branch,members,max\nNorth,1,1")
     == `line 1: the column "max" isn't branch, members, minimum or cap`
+  expect reason_for("\nbranch,members,cap, Cap\nNorth,1,1,2")
+    == "line 2: two columns have the same name"
+  expect reason_for("branch,members,cap\nNorth,1")
+    == "line 2: a row has a different number of cells than the header"
   expect reason_for("branch,members\n") == "line 1: no branches follow the header"
   expect reason_for("branch,members\n ,1") == "line 2: the branch has no name"
   expect reason_for("branch,members\n\"a\nb\",1")
