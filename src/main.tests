@@ -62,6 +62,28 @@ test "a branch that's pasted in twice is refused, though the copies only look al
   })
 }
 
+test "a totals row is refused, and a longer name is an ordinary branch" with scenarios {
+  advice = "looks like a totals row, so remove it or rename the branch"
+  with_tool(() => {
+    expect run_command("--size 6", input: "branch,members\nA,100\nB,50\nTotal,150\n")
+      == refusal(2, "line 4: Total {advice}")
+
+    input = "branch,members\nA,1000\nGRAND\u{a0}total:,\"1,500\"\nB,500\n"
+    expect run_command("--size 6", input: input) == refusal(2, "line 3: GRAND\u{a0}total: {advice}")
+
+    ordinary = "branch,members\nNortheast,130\nTotal Energy,410\nNorth East,275\n"
+    accepted = run_command("--size 7", input: ordinary)
+    expect accepted.exit_code == 0 and accepted.stdout.starts_with("""
+      Places in a council of 7
+      Branch        Members  Minimum  Cap  Largest remainder  D'Hondt  Sainte-Laguë  Huntington-Hill  Adams
+      Total Energy      410                                4        4             4                4      3
+      North East        275                                2        2             2                2      3
+      Northeast         130                                1        1             1                1      1
+      Total             815                                7        7             7                7      7
+      """)
+  })
+}
+
 test "the order of the file makes no difference" (small: SmallCouncil, seed: Int) with scenarios {
   council = small.build()
   var rows = council.branches.map(branch => {
