@@ -154,3 +154,32 @@ test "a name that's only spaces and invisible characters is no name" (seed: Int)
   var rng = random.new(seed)
   expect reason_for("branch,members\n{retyped("", edit rng)},1") == "line 2: the branch has no name"
 }
+
+const totals_names = ["total", "totals", "subtotal", "grand total"]
+
+test "a totals row is refused, whatever its name's form, its figures and its line" (seed: Int) {
+  var rng = random.new(seed)
+
+  // The last three of these make the row too long or too short.
+  for figures in [",150,", ",7,1", ",,", ",#REF!,x", ",\"1,500\",", ",1,500,", ",150", ""] {
+    for name in totals_names {
+      for colon in ["", ":", " :"] {
+        typed = retyped(name + colon, edit rng)
+        var rows: List<Text> = ["A,100,", "B,50,"]
+        at = rng.below(3)
+        rows.insert(at, typed + figures)
+        expect reason_for("branch,members,cap\n{rows.join("\n")}")
+          == "line {at + 2}: {unicode.trim(typed)} looks like a totals row,"
+            + " so remove it or rename the branch"
+      }
+    }
+  }
+}
+
+test "a name that only resembles a totals row's is an ordinary branch" (seed: Int) {
+  var rng = random.new(seed)
+  for name in ["total energy", "total: north", "east total", "totalston", "grand", "sub total"] {
+    typed = retyped(name, edit rng)
+    expect read("branch,members\n{typed},1") == [Branch { name: unicode.trim(typed), members: 1 }]
+  }
+}
