@@ -1,8 +1,8 @@
 # Notes
 
 ## Open questions about the spec
-- **Should a row named Total be refused?** Here it's a branch like any other, so a spreadsheet's
-  totals row takes about half the places, with no warning. Refusing it would rule out that name.
+- **Is `Total :`, with a space before its colon, a totals row?** Here it is, since a branch is unlikely
+  to have that name, and a totals row that's missed takes half the council.
 
 ## Rules that must always hold
 1. Every allocation adds up to the council's size, however its tie is settled.
@@ -16,7 +16,8 @@
    If nobody is named, everyone can keep their places, however today's tie is settled.
 8. The closest contests are the smallest margins. Each one really moves a place, and says who wins
    and who loses.
-9. A file with a repeated branch never gets a report, in whatever order its rows come.
+9. A file with a totals row or a repeated branch never gets a report, in whatever order its rows
+   come.
 
 ## Other rules
 - Largest remainder uses one common rate within the limits. README.md has an example.
@@ -46,5 +47,7 @@
   run of spaces, of whatever kind, counts as one, and spaces at either end, case and the way an accent
   was typed are ignored. A repeat is refused at its later line, and a name with nothing left is
   refused as no name. Names are printed and ordered as typed, without the spaces at either end.
+- A totals row is known by its name alone, compared in that way, even if the row has too many cells
+  or too few. If a file has several mistakes, the first line with one is reported.
 - The file has to be UTF-8, and may be separated by commas, semicolons, tabs or bars. Its lines end
   in LF or CR LF, and CR alone is refused.

@@ -45,6 +45,10 @@ add up to the council's size. They're then rounded in the usual way. So a limit 
 have met anyway can move a place between two others. With 18, 5 and 2 members, 8 places go 6, 1 and
 1, but with a minimum of 1 for the smallest they go 5, 2 and 1.
 
+A row named Total, Totals, Subtotal or Grand total, with or without a final colon, is refused,
+wherever it stands and whatever its figures. A longer name, such as Total Energy, is an ordinary
+branch. **A totals row with any other name isn't noticed,** so one named Sum would get places.
+
 A branch that's listed twice is refused, even if the copies differ in case, in how an accent was
 typed, in the kind or number of spaces between words, or by the invisible characters that NOTES.md
 lists. **Repeats that are spelled differently aren't noticed:** North East and Northeast are two
@@ -94,8 +98,8 @@ about it, so **its answer is checked on every call**, and there's no report if t
   be settled so that everyone keeps their places.
 - Branches that are listed `together`, there or in a contest, are just those that stay tied for the
   same place. No way of settling the tie takes them outside the figures given.
-- No two branches that are read from a file have names that compare as the same. How names are
-  compared, and that a good file is accepted, are only tested.
+- No branch that's read from a file has a totals row's name, or the same name as another. Which
+  names count as those, and that a good file is accepted, are only tested.
 
 Apart from that last one, the proofs start from the list of branches and stop at the figures. They're
 about runs that finish, and don't rule out a crash.

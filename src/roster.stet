@@ -13,6 +13,7 @@ pub type Mistake =
   | blank_name
   | unprintable_name
   | repeated_name(Text)
+  | totals_row(Text)
   | not_a_count(column: Text, cell: Text)
 
 pub data RosterError { line: Int, mistake: Mistake }
@@ -26,6 +27,7 @@ pub fn RosterError.reason(self) -> Text {
     :blank_name => "the branch has no name"
     :unprintable_name => "the branch's name has a control character in it"
     :repeated_name(name) => "{name} is listed twice"
+    :totals_row(name) => "{name} looks like a totals row, so remove it or rename the branch"
     :not_a_count(column, cell) =>
       "{column} has to be a whole number from 0 to {Int.max_value()}, not \"{cell}\""
   }
@@ -40,8 +42,12 @@ spec fn has_no_repeats(branches: [Branch]) -> Bool {
   }
 }
 
+spec fn has_no_totals(branches: [Branch]) -> Bool {
+  every branch in branches { not is_totals_name(branch.name) }
+}
+
 pub fn read(text: Str) -> List<Branch> {
-  claim if succeeds { has_no_repeats(result) }
+  claim if succeeds { has_no_repeats(result) and has_no_totals(result) }
 
   read_rows(text) catch csv.ParseError(e) {
     fail RosterError { line: e.line, mistake: :not_csv(e.kind) }
@@ -49,11 +55,11 @@ pub fn read(text: Str) -> List<Branch> {
 }
 
 fn read_rows(text: Str) -> List<Branch> {
-  claim if succeeds { has_no_repeats(result) }
+  claim if succeeds { has_no_repeats(result) and has_no_totals(result) }
 
   var sheet = Sheet(text), branches = List<Branch>(), names = Set<Text>()
   while sheet.rows.next() {
-    invariant has_no_repeats(branches)
+    invariant has_no_repeats(branches) and has_no_totals(branches)
     invariant every branch in branches { names.has(key_for(branch.name)) }
 
     check_row(sheet)
@@ -103,6 +109,10 @@ fn check_header(sheet: Sheet) {
 
 // Refuses a row that can't be a branch or a blank.
 fn check_row(sheet: Sheet) {
+  // This comes first, since figures such as 1,500 give a totals row too many cells.
+  name = cell_in(sheet, :branch)
+  if is_totals_name(name) { fail error_at(sheet, :totals_row(name)) }
+
   if sheet.rows.row.size != sheet.headings.size {
     fail error_at(sheet, :not_csv(:wrong_cell_count))
   }
@@ -131,6 +141,10 @@ fn key_for(name: Str) -> Text {
   }
 
   unicode.name_key(unicode.words(visible).join(" "))
+}
+
+fn is_totals_name(name: Str) -> Bool {
+  key_for(name).trim_suffix(":").trim_end() is "total" | "totals" | "subtotal" | "grand total"
 }
 
 // A column that the file or the row leaves out reads as blank.
