@@ -84,6 +84,17 @@ test "a totals row is refused, and a longer name is an ordinary branch" with sce
   })
 }
 
+test "a column with no heading is ignored if it's empty, and refused if not" with scenarios {
+  with_tool(() => {
+    without = run_command("--size 6", input: "branch,members\nA,103\nB,47\n")
+    expect without.exit_code == 0
+    expect run_command("--size 6", input: "branch,members,\nA,103,\nB,47,\n") == without
+    expect run_command("--size 6", input: ",branch,members, ,\n,A,103,,\n,B,47, ,\n") == without
+    expect run_command("--size 6", input: "branch,members,\nA,100,\nB,50,4\n")
+      == refusal(2, `line 3: "4" is in a column with no heading`)
+  })
+}
+
 test "the order of the file makes no difference" (small: SmallCouncil, seed: Int) with scenarios {
   council = small.build()
   var rows = council.branches.map(branch => {
