@@ -54,6 +54,13 @@ test "each mistake is explained, with its line" {
   expect reason_for("branch,members\rNorth,1\r") == "line 1: a CR isn't followed by an LF"
 }
 
+test "a blank heading excuses neither an unknown one nor a short row" {
+  expect reason_for("branch,members,,max\nNorth,1,,")
+    == `line 1: the column "max" isn't branch, members, minimum or cap`
+  expect reason_for("branch,members,cap,\nNorth,1,200")
+    == "line 2: a row has a different number of cells than the header"
+}
+
 test "a damaged file is read or refused, and never panics" (position: u8, damage: Text) {
   var text = "branch,members,minimum,cap\n\"North\",50,2,4\r\nSouth,0,,\n"
   text.insert(Int(position) % text.size, damage)
@@ -78,9 +85,11 @@ test "any branches read back, with any separator and order of columns" (
     cells.push([name, "{row.members}", cell_for(row.minimum), cell_for(row.cap)])
   }
 
-  between = [",", ";", "\t", "|"][Int(separator)]
-  text = cells.map(row => columns.map(column => row[column]).join(between)).join("\n")
-  expect read(text) == branches
+  expect read(file_of(cells.map(row => columns.map(column => row[column])), separator)) == branches
+}
+
+fn file_of(cells: [List<Text>], separator: Separator) -> Text {
+  cells.map(row => row.join([",", ";", "\t", "|"][Int(separator)])).join("\n")
 }
 
 fn cell_for(limit: Count?) -> Text { limit.map(count => "{count}") else "" }
@@ -181,5 +190,55 @@ test "a name that only resembles a totals row's is an ordinary branch" (seed: In
   for name in ["total energy", "total: north", "east total", "totalston", "grand", "sub total"] {
     typed = retyped(name, edit rng)
     expect read("branch,members\n{typed},1") == [Branch { name: unicode.trim(typed), members: 1 }]
+  }
+}
+
+const blanks = spaces + "\u{200b}\u{feff}"
+
+// Two branches and an empty row, with that many blank columns put in anywhere.
+fn cells_with_blank_columns(count: Size, edit rng: random.Rng) -> List<List<Text>> {
+  var cells: List<List<Text>> = [
+    ["branch", "members", "cap"],
+    ["A", "100", ""],
+    ["", "", ""],
+    ["B", "50", "2"],
+  ]
+  for _ in 0..count {
+    at = rng.below(cells[0].size + 1)
+    for edit row in cells { row.insert(at, a_few_of(blanks, edit rng)) }
+  }
+
+  cells
+}
+
+type FewColumns = Int where 1 <= it <= 20
+
+test "blank columns make no difference, wherever they stand" (
+  count: FewColumns,
+  separator: Separator,
+  seed: Int,
+) {
+  var rng = random.new(seed)
+  expect read(file_of(cells_with_blank_columns(count, edit rng), separator))
+    == [Branch { name: "A", members: 100 }, Branch { name: "B", members: 50, cap: 2 }]
+}
+
+test "nothing under a blank heading is dropped, and the first is reported" (
+  count: FewColumns,
+  separator: Separator,
+  seed: Int,
+) {
+  var rng = random.new(seed)
+  blank = cells_with_blank_columns(count, edit rng)
+  for column, heading in blank[0] {
+    if not heading.is_blank() { continue }
+
+    // This fills the column from the bottom up.
+    var cells = copy blank
+    for (at, typed) in [(3, "0"), (2, "a note"), (1, "-")] {
+      cells[at][column] = typed
+      expect reason_for(file_of(cells, separator))
+        == "line {at + 1}: \"{typed}\" is in a column with no heading"
+    }
   }
 }
