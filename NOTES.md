@@ -18,6 +18,7 @@
    and who loses.
 9. A file with a totals row or a repeated branch never gets a report, in whatever order its rows
    come.
+10. Nothing that was typed in a cell is silently dropped.
 
 ## Other rules
 - Largest remainder uses one common rate within the limits. README.md has an example.
@@ -41,8 +42,10 @@
 - In a larger council, a branch loses out if its certain places fall, or the most that it could get
   does. Branches that stay tied for the same place are judged together, by the same rule. If the
   caps leave no room for a larger council, the report says so.
-- An unknown column is refused, so that a misspelled `cap` isn't ignored, and so is one with no
-  heading, even if it's empty. Counts are plain digits, with no thousands separators.
+- An unknown column is refused, so that a misspelled `cap` isn't ignored, even if it's empty. Counts
+  are plain digits, with no thousands separators.
+- A cell is blank if it has only spaces and zero-width characters. Every row needs as many cells as
+  the header, counting those of blank columns.
 - To compare names, U+00AD, U+200B, U+200C, U+200D, U+2060 and U+FEFF are left out first. Then any
   run of spaces, of whatever kind, counts as one, and spaces at either end, case and the way an accent
   was typed are ignored. A repeat is refused at its later line, and a name with nothing left is

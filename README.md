@@ -12,7 +12,8 @@ Building needs Python 3.11 or later and a C compiler. Keep tmp/main.foreign besi
     tmp/main --size 18 example.csv
 
 The file is CSV, with the columns `branch` and `members`, and optionally `minimum` and `cap`, whose
-cells may be blank. With no file, standard input is read. Here is part of that report:
+cells may be blank. A column with no heading is ignored if it's all blank, and refused if it has
+anything in it. With no file, standard input is read. Here is part of that report:
 
     Places in a council of 18
     Branch     Members  Minimum  Cap  Largest remainder  D'Hondt  Sainte-Laguë  Huntington-Hill  Adams
@@ -112,8 +113,9 @@ about runs that finish, and don't rule out a crash.
   and each `never`, and about the branches in another order.
 - That the `together` figures are as narrow as they can be, and that they're given whenever they
   change in a contest, or their lower figure falls in a larger council.
-- Reading the file, including generated files with their columns in any order, and their names
-  retyped with other spaces, cases, accents and invisible characters.
+- Reading the file, including generated files with their columns in any order, with blank columns,
+  and with their names retyped with other spaces, cases, accents and invisible characters. So it's
+  only tested that nothing in a cell is dropped.
 - The wording of a refusal, and printing the report. On generated councils, the shares, ties,
   margins, contests and losers are each looked for under the right branch and method.
 

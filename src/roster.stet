@@ -9,6 +9,7 @@ pub type Mistake =
   | not_csv(csv.ErrorKind)
   | unknown_column(Text)
   | missing_column(Text)
+  | no_heading(cell: Text)
   | no_branches
   | blank_name
   | unprintable_name
@@ -23,6 +24,7 @@ pub fn RosterError.reason(self) -> Text {
     :not_csv(kind) => "{kind.message()}"
     :unknown_column(name) => "the column \"{name}\" isn't branch, members, minimum or cap"
     :missing_column(name) => "there's no column named {name}"
+    :no_heading(cell) => "\"{cell}\" is in a column with no heading"
     :no_branches => "no branches follow the header"
     :blank_name => "the branch has no name"
     :unprintable_name => "the branch's name has a control character in it"
@@ -87,7 +89,7 @@ fn Sheet.new(text: Str) -> Sheet {
     fail RosterError { line: 1, mistake: :missing_column(Column.branch.name) }
   }
 
-  headings = rows.row.map(cell => cell.trim().lower_ascii())
+  headings = rows.row.map(cell => if cell.is_blank() { "" } else { cell.trim().lower_ascii() })
   sheet = Sheet { rows, headings }
   check_header(sheet)
   sheet
@@ -98,7 +100,7 @@ fn check_header(sheet: Sheet) {
   if Set.of(named).size < named.size { fail error_at(sheet, :not_csv(:duplicate_column)) }
 
   // Skipping a column such as "max" would silently drop the limits in it.
-  if sheet.headings.first_where(name => Column.from_name(name) is none) is some(name) {
+  if named.first_where(name => Column.from_name(name) is none) is some(name) {
     fail error_at(sheet, :unknown_column(name))
   }
 
@@ -115,6 +117,12 @@ fn check_row(sheet: Sheet) {
 
   if sheet.rows.row.size != sheet.headings.size {
     fail error_at(sheet, :not_csv(:wrong_cell_count))
+  }
+
+  for at, cell in sheet.rows.row {
+    if sheet.headings[at] == "" and not cell.is_blank() {
+      fail error_at(sheet, :no_heading(unicode.trim(cell)))
+    }
   }
 }
 
