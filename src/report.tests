@@ -65,6 +65,18 @@ test "a place that could fall into a tie isn't said to be safe" {
   expect rows_of(section_of(council, "Members from"))[0][5] == "never / tie only"
 }
 
+test "the key explains a margin of tie only" {
+  council = Council(3, unlimited([5]) + [Branch { name: "B", members: 1, cap: 2 }])
+  expect section_of(council, "Members from") == """
+    Members from gaining / losing a place, if no other branch changes
+    Branch  Largest remainder      D'Hondt  Sainte-Laguë   Huntington-Hill             Adams
+    A                 +1 / -1  never / -3*       +1 / -1  never / tie only  never / tie only
+    B                 +1 / -1   +1 / never       +1 / -1          +5* / -1          +5* / -1
+    (* a change of one member less makes an exact tie; never: no change would do it)
+    (tie only: a change could put the place in a tie, but none would win or lose it outright)
+    """
+}
+
 test "the closest contests say who would win and who would lose" {
   expect section_of(Council(3, unlimited([101, 40])), "Closest").starts_with("""
     Closest contests
