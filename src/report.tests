@@ -77,6 +77,36 @@ test "the key explains a margin of tie only" {
     """
 }
 
+fn check_key(council: Council) {
+  lines = lines_of(section_of(council, "Members from"))
+  (rows, key) = (lines[1..][..council.branches.size], lines[1..][council.branches.size..])
+  expect key[0].starts_with("(* a change")
+  if rows.any(row => row.contains("tie only")) {
+    expect key.size == 2 and key[1].starts_with("(tie only: ")
+  } else {
+    expect key.size == 1
+  }
+}
+
+// Generated councils seldom have such a margin, which needs a cap that nearly fills the council.
+test "tie only is in the key just when it's in the table" {
+  for size in 1..=4 {
+    for members in 1..=3 {
+      for cap in 1..=3 {
+        (free, capped) = (Branch { name: "A", members }, Branch { name: "B", members: 1, cap })
+        check_key(Council(size, [free, capped]))
+        check_key(Council(size, [capped, free]))
+      }
+    }
+  }
+}
+
+test "tie only is in the key for a gain too, and not for a branch of that name" {
+  // The second branch can gain only enough members to draw level with the first.
+  check_key(Council(1, unlimited([(1 << 62) - 1, (1 << 62) - 3, 1])))
+  expect not write(Council(1, [Branch { name: "tie only", members: 5 }])).contains("(tie only:")
+}
+
 test "the closest contests say who would win and who would lose" {
   expect section_of(Council(3, unlimited([101, 40])), "Closest").starts_with("""
     Closest contests
