@@ -36,7 +36,7 @@
   place.
 - `never` and `tie only` are about the memberships that the command would accept. Those have to total
   less than 2^63, and a branch can't lose its last member if that would leave the council unfilled.
-  A margin of `tie only` isn't a contest.
+  A margin of `tie only` isn't a contest, and the key explains it just when the table has one.
 - Equally close contests are listed in the branches' order, with a gain before a loss, and any that
   don't fit are counted.
 - In a larger council, a branch loses out if its certain places fall, or the most that it could get

@@ -70,7 +70,17 @@ fn margins_section(council: Council, all_margins: [List<Margins>]) -> Text {
   }
 
   "Members from gaining / losing a place, if no other branch changes\n{table_text(rows)}"
-    + "(* a change of one member less makes an exact tie; never: no change would do it)\n"
+    + key_text(all_margins)
+}
+
+fn key_text(all_margins: [List<Margins>]) -> Text {
+  key = "(* a change of one member less makes an exact tie; never: no change would do it)\n"
+  has_tie_only = all_margins.any(
+    column => column.any(both => both.to_gain is :tie_only or both.to_lose is :tie_only)
+  )
+  if not has_tie_only { return key }
+
+  "{key}(tie only: a change could put the place in a tie, but none would win or lose it outright)\n"
 }
 
 fn margins_text(both: Margins) -> Text {
