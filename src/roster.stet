@@ -111,6 +111,8 @@ fn check_header(sheet: Sheet) {
 
 // Refuses a row that can't be a branch or a blank.
 fn check_row(sheet: Sheet) {
+  claim if succeeds { not is_totals_name(cell_in(sheet, :branch)) }
+
   // This comes first, since figures such as 1,500 give a totals row too many cells.
   name = cell_in(sheet, :branch)
   if is_totals_name(name) { fail error_at(sheet, :totals_row(name)) }
@@ -127,6 +129,8 @@ fn check_row(sheet: Sheet) {
 }
 
 fn read_branch(sheet: Sheet) -> Branch {
+  claim if succeeds { result.name == cell_in(sheet, :branch) }
+
   name = cell_in(sheet, :branch)
   if key_for(name).is_empty() { fail error_at(sheet, :blank_name) }
   if name.chars.any(char => char.is_unsafe_to_print()) { fail error_at(sheet, :unprintable_name) }
