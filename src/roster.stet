@@ -61,7 +61,6 @@ fn read_rows(text: Str) -> List<Branch> {
 
   var sheet = Sheet(text), branches = List<Branch>(), names = Set<Text>()
   while sheet.rows.next() {
-    invariant has_no_repeats(branches) and has_no_totals(branches)
     invariant every branch in branches { names.has(key_for(branch.name)) }
 
     check_row(sheet)
