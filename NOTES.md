@@ -1,8 +1,8 @@
 # Notes
 
 ## Open questions about the spec
-- **Is `Total :`, with a space before its colon, a totals row?** Here it is, since a branch is unlikely
-  to have that name, and a totals row that's missed takes half the council.
+- **Is `Total :`, with a space before its colon, a totals row?** Here it is, since a branch is
+  unlikely to have that name, and a totals row that's missed takes half the council.
 
 ## Rules that must always hold
 1. Every allocation adds up to the council's size, however its tie is settled.
@@ -42,15 +42,16 @@
 - In a larger council, a branch loses out if its certain places fall, or the most that it could get
   does. Branches that stay tied for the same place are judged together, by the same rule. If the
   caps leave no room for a larger council, the report says so.
-- An unknown column is refused, so that a misspelled `cap` isn't ignored, even if it's empty. Counts
+- An unknown column is refused, even if it's empty, so that a misspelled `cap` isn't ignored. Counts
   are plain digits, with no thousands separators.
-- A cell is blank if it has only spaces and zero-width characters. Every row needs as many cells as
-  the header, counting those of blank columns.
+- A cell is blank if it has only spaces and zero-width characters, and a row of blanks is skipped.
+  Every row needs as many cells as the header, counting those of blank columns.
 - To compare names, U+00AD, U+200B, U+200C, U+200D, U+2060 and U+FEFF are left out first. Then any
-  run of spaces, of whatever kind, counts as one, and spaces at either end, case and the way an accent
-  was typed are ignored. A repeat is refused at its later line, and a name with nothing left is
-  refused as no name. Names are printed and ordered as typed, without the spaces at either end.
+  run of spaces, of whatever kind, counts as one, and spaces at either end, case and the way an
+  accent was typed are ignored. A repeat is refused at its later line, and a name with nothing left
+  is refused as no name. Names are printed and ordered as typed, without the spaces at either end.
 - A totals row is known by its name alone, compared in that way, even if the row has too many cells
-  or too few. If a file has several mistakes, the first line with one is reported.
+  or too few. A row with a broken quote is refused for that instead. If a file has several mistakes,
+  the first line with one is reported.
 - The file has to be UTF-8, and may be separated by commas, semicolons, tabs or bars. Its lines end
   in LF or CR LF, and CR alone is refused.

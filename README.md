@@ -102,8 +102,8 @@ about it, so **its answer is checked on every call**, and there's no report if t
 - No branch that's read from a file has a totals row's name, or the same name as another. Which
   names count as those, and that a good file is accepted, are only tested.
 
-Apart from that last one, the proofs start from the list of branches and stop at the figures. They're
-about runs that finish, and don't rule out a crash.
+Apart from that last one, the proofs start from the list of branches and stop at the figures.
+They're about runs that finish, and don't rule out a crash.
 
 **Checked on every call:** the quotas that largest remainder rounds add up to the council's size.
 
@@ -114,8 +114,8 @@ about runs that finish, and don't rule out a crash.
 - That the `together` figures are as narrow as they can be, and that they're given whenever they
   change in a contest, or their lower figure falls in a larger council.
 - Reading the file, including generated files with their columns in any order, with blank columns,
-  and with their names retyped with other spaces, cases, accents and invisible characters. So it's
-  only tested that nothing in a cell is dropped.
+  and with their names retyped with other spaces, cases, accents and invisible characters.
+- That nothing in a cell is dropped.
 - The wording of a refusal, and printing the report. On generated councils, the shares, ties,
   margins, contests and losers are each looked for under the right branch and method.
 
