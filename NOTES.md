@@ -1,14 +1,14 @@
 # Notes
 
 ## Open questions about the spec
-- **Is `Total :`, with a space before its colon, a totals row?** Here it is, since a branch is
-  unlikely to have that name, and a totals row that's missed takes half the council.
+None.
 
 ## Rules that must always hold
 1. Every allocation adds up to the council's size, however its tie is settled.
 2. No branch gets less than its minimum or more than its cap.
 3. A council is refused only when no allocation could fit it, and the refusal truly says why.
-4. No branch is given a place while another has a better claim to it under that method.
+4. No branch is given a place beyond its minimum and its protected places while another has a better
+   claim to it under that method.
 5. An exact tie is reported, and the order of the file never changes who gets what.
 6. A branch that's told it is N members from gaining or losing a place does so at N, and no sooner.
    One that's told `never` never does, even by way of a new tie.
@@ -16,13 +16,27 @@
    If nobody is named, everyone can keep their places, however today's tie is settled.
 8. The closest contests are the smallest margins. Each one really moves a place, and says who wins
    and who loses.
-9. A file with a totals row or a repeated branch never gets a report, in whatever order its rows
-   come.
+9. A file with a totals row or a repeated branch never gets a report or a final list, in whatever
+   order its rows come.
 10. Nothing that was typed in a cell is silently dropped.
+11. No branch that has members loses more than `--max-loss`, except as far as its cap forces,
+    whoever wins a tie. Without that option, `held` changes no allocation.
+12. A final list adds up to the council's size, respects every minimum and cap, and differs from the
+    report's allocation only by one tied place for each winner who was named.
 
 ## Other rules
 - Largest remainder uses one common rate within the limits. README.md has an example.
 - A minimum is a floor, and not a bonus on top of a branch's share.
+- A branch's protected places are its held places minus `--max-loss`, but not below 0 or above its
+  cap, and there are none while it has no members. The greater of those and its minimum acts as its
+  minimum, in margins, contests and the larger council too.
+- So a protected place is lost only with the branch's last member, and a branch's first member can
+  win it several places. If the council has no room for those, its margin to gain is `never`.
+- A blank `held` cell is 0, even if the whole column is blank.
+- A wrong option or file comes first, then the council's other refusals, then protected places that
+  don't fit, and last a draw that doesn't settle the tie.
+- A final list needs exactly one winner from the tie for each open place, and none if there's no
+  tie. Winners' names are compared as branches' are.
 - Under Adams and Huntington-Hill, every first place comes before anyone's second. If there are too
   few to go round, the larger branches get them, and only branches of equal size tie.
 - A tie is reported, with exit 0. The other places are awarded, and the tied ones are shown as open.
@@ -51,7 +65,7 @@
   accent was typed are ignored. A repeat is refused at its later line, and a name with nothing left
   is refused as no name. Names are printed and ordered as typed, without the spaces at either end.
 - A totals row is known by its name alone, compared in that way, even if the row has too many cells
-  or too few. A row with a broken quote is refused for that instead. If a file has several mistakes,
-  the first line with one is reported.
+  or too few. `Total :`, with a space before its colon, is one too. A row with a broken quote is
+  refused for that instead. If a file has several mistakes, the first line with one is reported.
 - The file has to be UTF-8, and may be separated by commas, semicolons, tabs or bars. Its lines end
   in LF or CR LF, and CR alone is refused.
