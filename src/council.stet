@@ -2,7 +2,13 @@
 
 pub type Count = Int where it >= 0
 
-pub data Branch { name: Text, members: Count, minimum: Count = 0, cap: Count? = none }
+pub data Branch {
+  name: Text,
+  members: Count,
+  minimum: Count = 0,
+  cap: Count? = none,
+  held: Count? = none,  // its places in the sitting council, if the file has that column
+}
 
 // The most places that the branch may hold. Without members, it has no claim beyond its minimum.
 pub fn Branch.ceiling(self) -> Count {

@@ -13,7 +13,8 @@ import ./roster { RosterError }
 type CouncilSize = Int where 1 <= it < Int.max_value(), "has to be from 1 to 9223372036854775806"
 
 // Divides a council's places among branches by five standard methods. FILE is CSV with the columns
-// branch and members, and optionally minimum and cap. Without it, standard input is read.
+// branch and members, and optionally minimum, cap and held (its places in the sitting council).
+// Without FILE, standard input is read.
 data Options {
   size: CouncilSize,  // the number of places in the council
   file: cli.File?,

@@ -12,6 +12,8 @@ fn refusal(exit_code: u8, message: Str) -> CommandResult {
   CommandResult { exit_code, stderr: "apportion: {message}\n" }
 }
 
+fn printed(stdout: Str) -> CommandResult { CommandResult { exit_code: 0, stdout } }
+
 test "a file is read as standard input is" with scenarios {
   with_tool(() => {
     piped = run_command("--size 3", input: "branch,members\nNorth,5\n")
@@ -116,5 +118,65 @@ test "a wrong answer from Python is never printed" with scenarios {
   with_tool(() => {
     expect run_command("--size 3 one.csv")
       == refusal(4, "bug: the Largest remainder allocation failed its check")
+  })
+}
+
+test "the change from the sitting council follows the first table" with scenarios {
+  input = "branch,members,minimum,cap,held\nA,50,,,3\nC,20,,,\nB,20,,,2\n"
+  with_tool(() => {
+    expect run_command("--size 6", input: input) == printed("""
+      Places in a council of 6
+      Branch  Members  Minimum  Cap  Largest remainder  D'Hondt  Sainte-Laguë  Huntington-Hill       Adams
+      A            50                           3 or 4        4             4                4           3
+      B            20                           1 or 2        1             1                1      1 or 2
+      C            20                           1 or 2        1             1                1      1 or 2
+      Total        90                       5 + 1 tied        6             6                6  5 + 1 tied
+
+      Change from the sitting council of 5
+      Branch  Held  Protected  Largest remainder  D'Hondt  Sainte-Laguë  Huntington-Hill     Adams
+      A          3                       0 or +1       +1            +1               +1         0
+      B          2                       -1 or 0       -1            -1               -1   -1 or 0
+      C          0                      +1 or +2       +1            +1               +1  +1 or +2
+
+      Exact ties, which the association has to settle
+        Largest remainder: A, B and C are tied for 1 place.
+        Adams: B and C are tied for 1 place.
+
+      Members from gaining / losing a place, if no other branch changes
+      Branch  Largest remainder      D'Hondt  Sainte-Laguë  Huntington-Hill        Adams
+      A                 +1 / -1  +51* / -11*    +131* / -4       never / -2  +11* / -11*
+      B                 +1 / -1   +6* / -11*      +2 / -14         +1 / -20      +1 / -1
+      C                 +1 / -1   +6* / -11*      +2 / -14         +1 / -20      +1 / -1
+      (* a change of one member less makes an exact tie; never: no change would do it)
+
+      Closest contests
+        Largest remainder
+          If A gains 1 member: A 3 or 4 → 4, B 1 or 2 → 1, C 1 or 2 → 1
+          If A loses 1 member: A 3 or 4 → 3, B and C together 2 or 3 → 3
+          If B gains 1 member: A 3 or 4 → 3, B 1 or 2 → 2, C 1 or 2 → 1
+          (3 more as close as that)
+        D'Hondt
+          If B gains 6 members: A 4 → 3, B 1 → 2
+          If C gains 6 members: A 4 → 3, C 1 → 2
+          If A loses 11 members: A 4 → 3, B 1 → 1 or 2, C 1 → 1 or 2
+          (2 more as close as that)
+        Sainte-Laguë
+          If B gains 2 members: A 4 → 3, B 1 → 2
+          If C gains 2 members: A 4 → 3, C 1 → 2
+          If A loses 4 members: A 4 → 3, B 1 → 1 or 2, C 1 → 1 or 2
+        Huntington-Hill
+          If B gains 1 member: A 4 → 3, B 1 → 2
+          If C gains 1 member: A 4 → 3, C 1 → 2
+          If A loses 2 members: A 4 → 3, B 1 → 1 or 2, C 1 → 1 or 2
+        Adams
+          If B gains 1 member: B 1 or 2 → 2, C 1 or 2 → 1
+          If B loses 1 member: B 1 or 2 → 1, C 1 or 2 → 2
+          If C gains 1 member: B 1 or 2 → 1, C 1 or 2 → 2
+          (1 more as close as that)
+
+      Who would lose out in a council of 7
+        Nobody, under any method.
+
+      """)
   })
 }

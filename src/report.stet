@@ -2,7 +2,7 @@
 import unicode
 import ./allocation { Allocation, Moves }
 import ./contests { Contest }
-import ./council { Council, Refusal }
+import ./council { Council, Count, Refusal }
 import ./growth
 import ./margins { Margin, Margins, are_true_margins }
 import ./methods { Method, Share }
@@ -13,13 +13,15 @@ const contests_per_method = 3
 pub fn write(council: Council) -> Text {
   allocations = Method.all.map(method => Allocation.of(council, method))
   all_margins = allocations.map(allocation => margins.of(allocation))
-  [
-    places_section(council, allocations),
+  var sections: List<Text> = [places_section(council, allocations)]
+  if change_section(council, allocations) is some(changes) { sections.push(changes) }
+  sections.append([
     ties_section(allocations),
     margins_section(council, all_margins),
     contests_section(allocations, all_margins),
     growth_section(council, allocations),
-  ].join("\n")
+  ])
+  sections.join("\n")
 }
 
 fn places_section(council: Council, allocations: [Allocation]) -> Text {
@@ -45,6 +47,26 @@ fn total_text(allocation: Allocation) -> Text {
     "{won} + {allocation.open_places.with_commas()} tied"
   }
 }
+
+// Returns none if the sitting council isn't known.
+fn change_section(council: Council, allocations: [Allocation]) -> Text? {
+  var rows: List<List<Text>> = [["Branch", "Held", "Protected"] + titles()], sitting: i128 = 0
+  for at, branch in council.branches {
+    held = try branch.held
+    sitting += held
+    changes = allocations.map(allocation => change_text(allocation.shares[at], held))
+    rows.push([branch.name, held.with_commas(), ""] + changes)
+  }
+
+  "Change from the sitting council of {sitting.text().with_commas()}\n{table_text(rows)}"
+}
+
+fn change_text(share: Share, held: Count) -> Text {
+  least = signed_text(share.places - held)
+  if share.is_tied { "{least} or {signed_text(share.most() - held)}" } else { least }
+}
+
+fn signed_text(change: Int) -> Text { "{if change > 0 { "+" } else { "" }}{change.with_commas()}" }
 
 fn ties_section(allocations: [Allocation]) -> Text {
   var lines = List<Text>()

@@ -48,6 +48,27 @@ test "a tie is shown in the table and named below it" {
     """
 }
 
+test "the sitting council may be of any size" {
+  held = Int.max_value()
+  council = Council(3_000, [
+    Branch { name: "A", members: 1, held },
+    Branch { name: "B", members: 1, held },
+    Branch { name: "C", members: 1, held: 0 },
+  ])
+  rows =
+    rows_of(section_of(council, "Change from the sitting council of 18,446,744,073,709,551,614\n"))
+  expect rows[0][..3] == ["A", "9,223,372,036,854,775,807", "-9,223,372,036,854,774,807"]
+  expect rows[2][..3] == ["C", "0", "+1,000"]
+}
+
+test "held places add their section, and change nothing else" (small: SmallCouncil, held: [u8; 5]) {
+  council = small.build()
+  var branches = copy council.branches
+  for at, edit branch in branches { branch.held = held[at] }
+  report = write(Council(council.size, branches))
+  expect report.replace("{section_in(report, "Change from")}\n\n", "") == write(council)
+}
+
 test "margins are side by side, and marked where they pass through a tie" {
   expect section_of(Council(3, unlimited([101, 40])), "Members from") == """
     Members from gaining / losing a place, if no other branch changes

@@ -3,7 +3,7 @@ import csv
 import unicode
 import ./council { Branch, Count }
 
-type Column = branch | members | minimum | cap
+type Column = branch | members | minimum | cap | held
 
 pub type Mistake =
   | not_csv(csv.ErrorKind)
@@ -22,7 +22,7 @@ pub data RosterError { line: Int, mistake: Mistake }
 pub fn RosterError.reason(self) -> Text {
   detail = match @mistake {
     :not_csv(kind) => "{kind.message()}"
-    :unknown_column(name) => "the column \"{name}\" isn't branch, members, minimum or cap"
+    :unknown_column(name) => "the column \"{name}\" isn't branch, members, minimum, cap or held"
     :missing_column(name) => "there's no column named {name}"
     :no_heading(cell) => "\"{cell}\" is in a column with no heading"
     :no_branches => "no branches follow the header"
@@ -137,8 +137,9 @@ fn read_branch(sheet: Sheet) -> Branch {
   Branch {
     name,
     members: count_in(sheet, :members),
-    minimum: if cell_in(sheet, :minimum).is_empty() { 0 } else { count_in(sheet, :minimum) },
+    minimum: count_or_zero_in(sheet, :minimum),
     cap: if cell_in(sheet, :cap).is_empty() { none } else { count_in(sheet, :cap) },
+    held: if sheet.headings.has(Column.held.name) { count_or_zero_in(sheet, :held) } else { none },
   }
 }
 
@@ -167,6 +168,10 @@ fn cell_in(sheet: Sheet, column: Column) -> Text {
 fn count_in(sheet: Sheet, column: Column) -> Count {
   cell = cell_in(sheet, column)
   cell.parse_digits(10) else fail error_at(sheet, :not_a_count(column.name, cell))
+}
+
+fn count_or_zero_in(sheet: Sheet, column: Column) -> Count {
+  if cell_in(sheet, column).is_empty() { 0 } else { count_in(sheet, column) }
 }
 
 fn error_at(sheet: Sheet, take mistake: Mistake) -> RosterError {

@@ -14,6 +14,13 @@ test "limits may be blank, and a cap of 0 isn't a blank one" {
   ]
 }
 
+test "held is read like minimum, and is known even if it's all blank" {
+  expect read(" Held ,branch,members\n7,North,50\n,South,1").map(branch => branch.held) == [7, 0]
+  expect read("branch,members,held\nNorth,50,") == [Branch { name: "North", members: 50, held: 0 }]
+  expect reason_for("branch,members,held\nNorth,1,-1")
+    == `line 2: held has to be a whole number from 0 to 9223372036854775807, not "-1"`
+}
+
 test "a spreadsheet's export is read, with its columns in any order" {
   expect read("\u{feff}Members; Branch\r\n 12 ;\"Tyne; Wear\"\r\n;\r\n")
     == [Branch { name: "Tyne; Wear", members: 12 }]
@@ -38,7 +45,7 @@ test "each mistake is explained, with its line" {
   expect reason_for("") == "line 1: there's no column named branch"
   expect reason_for("branch,cap\nNorth,1") == "line 1: there's no column named members"
   expect reason_for("branch,members,max\nNorth,1,1")
-    == `line 1: the column "max" isn't branch, members, minimum or cap`
+    == `line 1: the column "max" isn't branch, members, minimum, cap or held`
   expect reason_for("\nbranch,members,cap, Cap\nNorth,1,1,2")
     == "line 2: two columns have the same name"
   expect reason_for("branch,members,cap\nNorth,1")
@@ -56,7 +63,7 @@ test "each mistake is explained, with its line" {
 
 test "a blank heading excuses neither an unknown one nor a short row" {
   expect reason_for("branch,members,,max\nNorth,1,,")
-    == `line 1: the column "max" isn't branch, members, minimum or cap`
+    == `line 1: the column "max" isn't branch, members, minimum, cap or held`
   expect reason_for("branch,members,cap,\nNorth,1,200")
     == "line 2: a row has a different number of cells than the header"
 }
