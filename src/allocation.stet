@@ -1,6 +1,6 @@
 // One method's allocation of a council. Nothing can be proved about the Python that works it out,
 // so its answer is checked here, and the claims say that no Allocation can skip the check.
-import ./council { Branch, Council, Count }
+import ./council { Branch, Council, Count, have_same_limits, obeys_max_loss }
 import ./methods { Method, Methods, Share }
 import ./quotas { Rate, quotas_add_up }
 import ./ties { JointMove, is_true_joint_move }
@@ -27,9 +27,14 @@ pub type Allocation {
 
   // **Limits hold,** whoever wins the tie.
   claim every i, branch in @council.branches {
-    branch.minimum <= @shares[i].places
+    branch.floor() <= @shares[i].places
       and (if branch.cap is some(cap) { at_best(@shares[i]) <= cap })
       and (if branch.members == 0 { at_best(@shares[i]) == branch.minimum })
+  }
+
+  // **Nobody falls below their minimum or loses more than the limit,** even by losing the tie.
+  claim every i, branch in @council.branches {
+    branch.minimum <= @shares[i].places and obeys_max_loss(branch, @shares[i].places)
   }
 
   // **Nobody is passed over, and no tie is settled.**
@@ -51,7 +56,7 @@ spec fn is_fair(
   rival = Bid { branch: b, held: b_share.places }
 
   // A place is only won outright by a strictly better claim.
-  is_earned = if a_share.places > a.minimum { outranks(method, rate, last, rival) }
+  is_earned = if a_share.places > a.floor() { outranks(method, rate, last, rival) }
 
   // A tied branch is exactly level with the others in the tie, and ahead of everyone else.
   is_level = if a_share.is_tied { outranks(method, rate, next, rival) == not b_share.is_tied }
@@ -128,7 +133,7 @@ pub fn Allocation.moves_to(self, other: Allocation) -> Moves {
 }
 
 fn is_within_limits(branch: Branch, share: Share) -> Bool {
-  share.places >= branch.minimum
+  share.places >= branch.floor()
     and if share.is_tied {
       share.places < branch.ceiling()
     } else {
@@ -188,7 +193,7 @@ fn fits_cutoff(
 ) -> Bool {
   require is_within_limits(branch, share)
 
-  if share.places > branch.minimum {
+  if share.places > branch.floor() {
     if Turn.of(method, rate, branch, share.places - 1).compare(cutoff) >= 0 { return false }
   }
 
@@ -213,7 +218,7 @@ proof fn cutoff_is_fair(
   claim is_fair(method, rate, a, a_share, b, b_share)
 
   if b_share.places < b.ceiling() {
-    if a_share.places > a.minimum {
+    if a_share.places > a.floor() {
       turns.better_claims_go_first(method, rate, a, a_share.places - 1, b, b_share.places)
     }
 
@@ -230,7 +235,7 @@ pub proof fn size_never_hurts(allocation: Allocation, i: Size, j: Size) {
 
   spec (a, b) = (allocation.council.branches[i], allocation.council.branches[j])
 
-  require a.minimum == b.minimum and a.cap == b.cap and a.members >= b.members
+  require have_same_limits(a, b) and a.members >= b.members
 
   claim allocation.shares[i].places >= allocation.shares[j].places
   claim at_best(allocation.shares[i]) >= at_best(allocation.shares[j])

@@ -7,7 +7,38 @@ pub data Branch {
   members: Count,
   minimum: Count = 0,
   cap: Count? = none,
-  held: Count? = none,  // its places in the sitting council, if the file has that column
+  held: Count? = none,      // its places in the sitting council, if the file has that column
+  max_loss: Count? = none,  // how many of those it may lose
+}
+
+// The places that the limit on losses keeps for the branch whenever it has members.
+pub fn Branch.protection(self) -> Count {
+  (some(held), some(max_loss)) = (@held, @max_loss) else return 0
+  min(max(held - max_loss, 0), @cap else held)
+}
+
+pub fn Branch.protected_places(self) -> Count {
+  if @members == 0 { 0 } else { @protection() }
+}
+
+// The fewest places that the branch may hold, which every method treats as its minimum.
+pub fn Branch.floor(self) -> Count { max(@minimum, @protected_places()) }
+
+// Whether a branch with members would lose no more than the limit, unless its cap forces that.
+pub spec fn obeys_max_loss(branch: Branch, places: Int) -> Bool {
+  if branch.members > 0 and branch.held is some(held) and branch.max_loss is some(max_loss) {
+    held - places <= max_loss or (branch.cap is some(cap) and places >= cap)
+  }
+}
+
+// **The floor is all that the minimum and the limit on losses call for, and no more.**
+pub proof fn floor_is_exact(branch: Branch, places: Int) {
+  claim (places >= branch.floor()) == (places >= branch.minimum and obeys_max_loss(branch, places))
+}
+
+// Whether only their names and members set two branches apart.
+pub spec fn have_same_limits(a: Branch, b: Branch) -> Bool {
+  a.minimum == b.minimum and a.cap == b.cap and a.protection() == b.protection()
 }
 
 // The most places that the branch may hold. Without members, it has no claim beyond its minimum.
@@ -19,7 +50,7 @@ pub fn Branch.has_minimum_above_cap(self) -> Bool { @cap is some(cap) and @minim
 
 pub type Council { pub readonly size: Count, pub readonly branches: List<Branch> }
   claim every branch in @branches { not branch.has_minimum_above_cap() }
-  claim @branches.sum(branch => branch.minimum) <= @size
+  claim @branches.sum(branch => branch.floor()) <= @size
   claim @size <= @branches.sum(branch => branch.ceiling())
   claim @branches.sum(branch => branch.members) <= Int.max_value()
 
@@ -28,6 +59,7 @@ pub type Refusal =
   | minimums_exceed_size(minimums: i128, size: Count)
   | ceilings_below_size(ceilings: i128, size: Count)
   | too_many_members
+  | floors_exceed_size(floors: i128, size: Count)
 
 pub fn Refusal.reason(self) -> Text {
   match self {
@@ -38,6 +70,8 @@ pub fn Refusal.reason(self) -> Text {
       "the council's size is {size}, but the branches can hold only {ceilings}"
         + " (none goes above its cap, or above its minimum if it has no members)"
     :too_many_members => "the memberships add up to more than {Int.max_value().with_commas()}"
+    :floors_exceed_size(floors, size) =>
+      "the minimums and protected places need {floors}, but the council's size is only {size}"
   }
 }
 
@@ -47,6 +81,7 @@ pub spec fn fills(size: Int, branches: [Branch], places: [Int]) -> Bool {
     branch.minimum <= places[i]
       and (if branch.cap is some(cap) { places[i] <= cap })
       and (if branch.members == 0 { places[i] == branch.minimum })
+      and obeys_max_loss(branch, places[i])
   }
 }
 
@@ -64,6 +99,13 @@ pub spec fn is_true_of(refusal: Refusal, size: Int, branches: [Branch]) -> Bool 
       and stated_size == size
       and every branch in branches { branch.members == 0 or branch.cap is not none }
     :too_many_members => branches.sum(branch => branch.members) >= 1 << 63
+    // This one is only given if none of the others applies.
+    :floors_exceed_size(floors, stated_size) => floors == branches.sum(branch => branch.floor())
+      and floors > size
+      and stated_size == size
+      and branches.sum(branch => branch.minimum) <= size <= branches.sum(branch => branch.ceiling())
+      and branches.sum(branch => branch.members) < 1 << 63
+      and every branch in branches { not branch.has_minimum_above_cap() }
   }
 }
 
@@ -95,6 +137,9 @@ pub fn Council.new(size: Count, take branches: List<Branch>) -> Council {
     fail Refusal.too_many_members
   }
 
+  floors = branches.sum(branch => i128(branch.floor()))
+  if floors > size { fail Refusal.floors_exceed_size(floors, size) }
+
   Council { size, branches }
 }
 
@@ -105,6 +150,7 @@ pub spec fn can_have(council: Council, at: Int, members: Int) -> Bool {
   if not (0 <= at < council.branches.size and 0 <= members <= Int.max_value()) { return false }
   branches = council.branches.with_item_at(at, Branch { ..council.branches[at], members })
   branches.sum(branch => branch.members) <= Int.max_value()
+    and branches.sum(branch => branch.floor()) <= council.size
     and council.size <= branches.sum(branch => branch.ceiling())
 }
 

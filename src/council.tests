@@ -33,3 +33,16 @@ test "totals that don't fit in an Int are refused" {
     and minimums == 2 * i128(most)
     and size == most
 }
+
+test "protected places that don't fit are refused, if there's no other reason" {
+  most = Int.max_value()
+  sitting = Branch { name: "East", members: 1, held: 6, max_loss: 1 }
+  expect Council(8, limited + [sitting]).size == 8
+  expect Council(7, limited + [sitting]) fails :floors_exceed_size(8, 7)
+  expect Council(2, limited + [sitting]) fails :minimums_exceed_size(3, 2)
+  expect Council(7, limited + [Branch { ..sitting, members: most }]) fails :too_many_members
+
+  greedy = Branch { ..sitting, held: most, max_loss: 0 }
+  expect Council(most, [greedy, greedy]) fails :floors_exceed_size(floors, _)
+    and floors == 2 * i128(most)
+}

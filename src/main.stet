@@ -5,7 +5,7 @@ import cli
 import io
 import system
 import ./allocation { WrongAnswer }
-import ./council { Council, Refusal }
+import ./council { Council, Count, Refusal }
 import ./report
 import ./roster { RosterError }
 
@@ -17,16 +17,24 @@ type CouncilSize = Int where 1 <= it < Int.max_value(), "has to be from 1 to 922
 // Without FILE, standard input is read.
 data Options {
   size: CouncilSize,  // the number of places in the council
+  max_loss: Count?,   // the most of its held places that a branch may lose
   file: cli.File?,
 }
 
-Options is cli.Cli { size as "--size N", file as "FILE" }
+Options is cli.Cli {
+  size as "--size N", max_loss as "--max-loss N", file as "FILE"
+}
 
 type NotUtf8 {}
+type NoHeldColumn {}
 
 fn report_for(options: Options) -> Text {
   bytes = io.reader_or_stdin(options.file?.path()).read_all()
   var branches = roster.read(bytes.utf8() else fail NotUtf8 {})
+  for edit branch in branches {
+    if options.max_loss is not none and branch.held is none { fail NoHeldColumn {} }
+    branch.max_loss = options.max_loss
+  }
 
   // This is only for the reader. No method looks at the order.
   branches.sort_by(branch => (-branch.members, branch.name[..]))
@@ -46,6 +54,7 @@ fn main() -> u8 {
       io.Error(error) => stop(2, "{error}")
       NotUtf8(_) => stop(2, "the input isn't UTF-8, so save it as \"CSV UTF-8\"")
       RosterError(error) => stop(2, error.reason())
+      NoHeldColumn(_) => stop(2, "--max-loss needs a column named held")
       WrongAnswer(wrong) => stop(4, "bug: the {wrong.method.title} allocation failed its check")
     }
   }

@@ -101,15 +101,16 @@ test "the order of the file makes no difference" (small: SmallCouncil, seed: Int
   council = small.build()
   var rows = council.branches.map(branch => {
     cap = branch.cap.map(cap => "{cap}") else ""
-    "{branch.name},{branch.members},{branch.minimum},{cap}\n"
+    "{branch.name},{branch.members},{branch.minimum},{cap},{branch.held else 0}\n"
   })
 
-  header = "branch,members,minimum,cap\n"
+  header = "branch,members,minimum,cap,held\n"
+  options = "--size {council.size}{small.max_loss.map(limit => " --max-loss {limit}") else ""}"
   with_tool(() => {
-    first = run_command("--size {council.size}", input: header + rows.join(""))
+    first = run_command(options, input: header + rows.join(""))
     var rng = random.new(seed)
     rng.shuffle(edit rows)
-    expect run_command("--size {council.size}", input: header + rows.join("")) == first
+    expect run_command(options, input: header + rows.join("")) == first
   })
 }
 
@@ -178,5 +179,92 @@ test "the change from the sitting council follows the first table" with scenario
         Nobody, under any method.
 
       """)
+  })
+}
+
+test "the whole report obeys the limit on losses" with scenarios {
+  input = "branch,members,minimum,cap,held\n"
+    + "Capital,9140,,7,9\nHarbour,3215,,,2\nUplands,1870,,,\nMoor,430,1,,4\nClosed,0,,,2\n"
+  with_tool(() => {
+    expect run_command("--size 15 --max-loss 1", input: input) == printed("""
+      Places in a council of 15
+      Branch   Members  Minimum  Cap  Largest remainder  D'Hondt  Sainte-Laguë  Huntington-Hill  Adams
+      Capital    9,140             7                  7        7             7                7      7
+      Harbour    3,215                                3        3             3                3      3
+      Uplands    1,870                                2        2             2                2      2
+      Moor         430        1                       3        3             3                3      3
+      Closed         0                                0        0             0                0      0
+      Total     14,655                               15       15            15               15     15
+
+      Change from the sitting council of 17
+      Branch   Held  Protected  Largest remainder  D'Hondt  Sainte-Laguë  Huntington-Hill  Adams
+      Capital     9          7                 -2       -2            -2               -2     -2
+      Harbour     2          1                 +1       +1            +1               +1     +1
+      Uplands     0                            +2       +2            +2               +2     +2
+      Moor        4          3                 -1       -1            -1               -1     -1
+      Closed      2                            -2       -2            -2               -2     -2
+
+      Exact ties, which the association has to settle
+        There are none.
+
+      Members from gaining / losing a place, if no other branch changes
+      Branch   Largest remainder          D'Hondt      Sainte-Laguë   Huntington-Hill              Adams
+      Capital     never / -9,140   never / -9,140    never / -9,140    never / -9,140     never / -9,140
+      Harbour   +1,149 / -1,346*  +526* / -1,346*  +1,149 / -1,346*  +1,366 / -1,346*  +2,396* / -1,346*
+      Uplands     +1,346* / -493   +1,346* / -263    +1,346* / -493    +1,346* / -558     +1,346* / -799
+      Moor         +3,759 / -430   +3,311* / -430     +3,934 / -430     +4,117 / -430      +4,393 / -430
+      Closed          +1 / never       +1 / never        +1 / never        +1 / never         +1 / never
+      (* a change of one member less makes an exact tie; never: no change would do it)
+
+      Closest contests
+        Largest remainder
+          If Closed gains 1 member: Uplands 2 → 1, Closed 0 → 1
+          If Moor loses 430 members: Harbour 3 → 4, Uplands 2 → 3, Moor 3 → 1
+          If Uplands loses 493 members: Harbour 3 → 4, Uplands 2 → 1
+        D'Hondt
+          If Closed gains 1 member: Uplands 2 → 1, Closed 0 → 1
+          If Uplands loses 263 members: Harbour 3 → 4, Uplands 2 → 1
+          If Moor loses 430 members: Harbour 3 → 5, Moor 3 → 1
+        Sainte-Laguë
+          If Closed gains 1 member: Uplands 2 → 1, Closed 0 → 1
+          If Moor loses 430 members: Harbour 3 → 4, Uplands 2 → 3, Moor 3 → 1
+          If Uplands loses 493 members: Harbour 3 → 4, Uplands 2 → 1
+        Huntington-Hill
+          If Closed gains 1 member: Harbour 3 → 2, Closed 0 → 1
+          If Moor loses 430 members: Harbour 3 → 4, Uplands 2 → 3, Moor 3 → 1
+          If Uplands loses 558 members: Harbour 3 → 4, Uplands 2 → 1
+        Adams
+          If Closed gains 1 member: Harbour 3 → 2, Closed 0 → 1
+          If Moor loses 430 members: Harbour 3 → 4, Uplands 2 → 3, Moor 3 → 1
+          If Uplands loses 799 members: Harbour 3 → 4, Uplands 2 → 1
+
+      Who would lose out in a council of 16
+        Nobody, under any method.
+
+      """)
+  })
+}
+
+const overprotected = "branch,members,minimum,cap,held\nA,100,,,5\nB,50,,,3\nC,10,2,,\n"
+
+test "a council that's too small for the protected places is refused" with scenarios {
+  with_tool(() => {
+    expect run_command("--size 7 --max-loss 1", input: overprotected) == refusal(
+      1,
+      "refused: the minimums and protected places need 8, but the council's size is only 7",
+    )
+  })
+}
+
+test "--max-loss needs a count and a held column, even if the council is refused" with scenarios {
+  with_tool(() => {
+    expect run_command("--size 1 --max-loss 0", input: "branch,members,minimum\nA,5,2")
+      == refusal(2, "--max-loss needs a column named held")
+    for count in ["-1", "1.5", "two", "", "9223372036854775808"] {
+      wrong = run_command("--size 1 --max-loss={count}", input: overprotected)
+      expect wrong.exit_code == 2 and wrong.stdout == "" and wrong.stderr.contains("--max-loss")
+    }
+
+    expect run_command("--size 1 --max-loss 0", input: "branch,members,held\nA,5,").exit_code == 0
   })
 }

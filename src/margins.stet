@@ -122,6 +122,12 @@ fn to_gain(allocation: Allocation, rivals: Rivals, at: Size) -> Margin {
   held = allocation.shares[at].places
   if branch.cap == held { return :out_of_reach }
 
+  // Only a branch with no members can be short of its protection, which comes with the first one.
+  if held < branch.protection() {
+    can_join = allocation.council.with_members(at, 1) is not none
+    return if can_join { :outright(1, false) } else { :out_of_reach }
+  }
+
   rival = first_other(rivals.holders, at) else return :out_of_reach
   countable = Int.max_value() - allocation.council.members()
   margin_to(:wins, countable, allocation, at, held, rival)
@@ -139,6 +145,12 @@ fn to_lose(allocation: Allocation, rivals: Rivals, at: Size) -> Margin {
 
   rival = first_other(rivals.challengers, at) else return :out_of_reach
   can_empty = allocation.council.with_members(at, 0) is not none
+
+  // A protected place only goes with the last member.
+  if held < branch.protection() {
+    return if can_empty { :outright(branch.members, false) } else { :out_of_reach }
+  }
+
   most_lost = if can_empty { branch.members } else { branch.members - 1 }
   margin_to(:loses, most_lost, allocation, at, held, rival)
 }
@@ -219,7 +231,7 @@ fn margin_to(
 
 // Whether the branch may compete for the place after its first `held`.
 spec fn is_at_stake(branches: [Branch], at: Int, held: Int) -> Bool {
-  0 <= at < branches.size and branches[at].minimum <= held < branches[at].ceiling()
+  0 <= at < branches.size and branches[at].floor() <= held < branches[at].ceiling()
 }
 
 // Whether `other` agrees with the outcome that was found for this many members. With more the
@@ -336,7 +348,7 @@ fn Rivals.of(allocation: Allocation) -> Rivals {
     }
 
     share = allocation.shares[at]
-    if share.most() > branch.minimum { holders.push(Rival.of(allocation, at, share.most() - 1)) }
+    if share.most() > branch.floor() { holders.push(Rival.of(allocation, at, share.most() - 1)) }
     if share.places < branch.ceiling() { challengers.push(Rival.of(allocation, at, share.places)) }
   }
 

@@ -68,6 +68,11 @@ test "margins agree with changing one member at a time" (
 
   expect found.to_lose == to_lose
 
+  if model.is_shut_out(council, at) {
+    expect found.to_gain is :out_of_reach
+    return
+  }
+
   // No gain in a small council takes 2,000 members, so that's enough to show that there's none.
   before = now
   for added in (if found.to_gain is :out_of_reach { 2_000 } else { 1 })..=2_000 {
@@ -121,6 +126,8 @@ fn check_nevers(council: Council, method: Method) {
       :outright(_, _) => {}
       :tie_only => expect not now.is_tied
         and share_with(allocation, at, most) == Share { ..now, is_tied: true }
+      :out_of_reach if model.is_shut_out(council, at) =>
+        expect council.with_members(at, most) is none
       :out_of_reach => expect share_with(allocation, at, most) == now
     }
 
@@ -173,4 +180,28 @@ test "a branch can't lose its last member if that would leave the council unfill
 
   spare = Council(3, unlimited([1]) + [Branch { ..small, cap: 3 }])
   expect margins(method, spare)[0].to_lose == clear(1)
+}
+
+test "a protected place goes with the last member, if the others can take it" {
+  method = each(Method.all)
+  sitting = Branch { name: "B", members: 7, held: 4, max_loss: 1 }
+  expect margins(method, Council(5, unlimited([100]) + [sitting]))[1].to_lose == clear(7)
+
+  capped = Branch { name: "A", members: 100, cap: 4 }
+  expect margins(method, Council(5, [capped, sitting]))[1].to_lose is :out_of_reach
+}
+
+test "a first member brings the protected places, if the council has room for them" {
+  method = each(Method.all)
+  branches = [
+    Branch { name: "A", members: 100, minimum: 1 },
+    Branch { name: "B", members: 0, held: 4, max_loss: 1 },
+  ]
+  expect margins(method, Council(4, branches))[1].to_gain == clear(1)
+  expect margins(method, Council(3, branches))[1].to_gain is :out_of_reach
+  check_nevers(Council(3, branches), method)
+
+  // Nor can it have a first member that couldn't be counted.
+  crowded = Council(4, unlimited([Int.max_value()]) + [branches[1]])
+  expect margins(method, crowded)[1].to_gain is :out_of_reach
 }

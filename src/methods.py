@@ -45,8 +45,16 @@ def head_start(size, branches):
     A divisor method rounds each quota up or down. Rounding them all up in a council that's smaller
     by a place per branch can't overfill this one, so those quotas rounded down are safe.
     """
-    smaller = max(size - len(branches), sum(branch.minimum for branch in branches))
+    smaller = max(size - len(branches), sum(fewest(branch) for branch in branches))
     return [floor(quota) for quota in quotas(smaller, branches)]
+
+
+def fewest(branch):
+    """Returns the greater of the branch's minimum and its protected places."""
+    if branch.max_loss is None or branch.held is None or branch.members == 0:
+        return branch.minimum
+    kept = branch.held - branch.max_loss
+    return max(branch.minimum, kept if branch.cap is None else min(kept, branch.cap))
 
 
 def ceiling(branch, size):
@@ -59,7 +67,7 @@ def quotas(size, branches):
     """Returns members * rate for each branch, within its limits, at a rate that fills the council."""
 
     def quotas_at(rate):
-        return [min(max(branch.members * rate, branch.minimum), ceiling(branch, size)) for branch in branches]
+        return [min(max(branch.members * rate, fewest(branch)), ceiling(branch, size)) for branch in branches]
 
     def total_at(rate):
         return sum(quotas_at(rate))
@@ -68,7 +76,7 @@ def quotas(size, branches):
     corners = {Fraction(0)}
     for branch in branches:
         if branch.members > 0:
-            corners.update(Fraction(limit, branch.members) for limit in (branch.minimum, ceiling(branch, size)))
+            corners.update(Fraction(limit, branch.members) for limit in (fewest(branch), ceiling(branch, size)))
     corners = sorted(corners)
 
     at = bisect_left(corners, size, key=total_at)

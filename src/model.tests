@@ -1,7 +1,7 @@
 // A slow, plain version of the methods, for small councils. It shares no code with the program. It
 // awards one place at a time, and follows every way of settling each tie.
 import ./allocation { Allocation, Move, Moves }
-import ./council { Branch }
+import ./council { Branch, Council }
 import ./methods { Method, Share }
 import ./samples { SmallCouncil }
 import ./ties { JointMove, Range }
@@ -47,7 +47,9 @@ pub fn moves(before: [List<Int>], after: [List<Int>]) -> Moves {
   }
 }
 
-pub fn possible_outcomes(method: Method, size: Int, branches: [Branch]) -> List<List<Int>> {
+pub fn possible_outcomes(method: Method, size: Int, typed: [Branch]) -> List<List<Int>> {
+  branches =
+    typed.map(branch => Branch { ..branch, minimum: max(branch.minimum, protected(branch)) })
   quotas = exact_quotas(size, branches)
   var outcomes: List<List<Int>> = [branches.map(branch => Int(branch.minimum))]
   for _ in branches.sum(branch => branch.minimum)..size {
@@ -68,6 +70,21 @@ pub fn possible_outcomes(method: Method, size: Int, branches: [Branch]) -> List<
   }
 
   outcomes
+}
+
+pub fn protected(branch: Branch) -> Int {
+  max_loss = branch.max_loss else return 0
+  places = (branch.held else 0) - max_loss
+  if places < 0 or branch.members == 0 { return 0 }
+  if branch.cap is some(cap) and places > cap { cap } else { places }
+}
+
+// Whether the branch has no members, and the council has no room for what its first would protect.
+pub fn is_shut_out(council: Council, at: Size) -> Bool {
+  if council.branches[at].members > 0 { return false }
+  var branches = copy council.branches
+  branches[at].members = 1
+  branches.sum(branch => max(branch.minimum, protected(branch))) > council.size
 }
 
 data Fraction { top: Int, bottom: Int }

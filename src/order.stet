@@ -34,7 +34,7 @@ proof fn does_no_worse(a: Allocation, b: Allocation, i: Size, j: Size) {
   permutation_sum(a.council.branches, race.branches, branch => exact_quota(branch, a.rate))
 
   spec share = a.shares[i]
-  if share.places > race.branches[j].minimum {
+  if share.places > race.branches[j].floor() {
     stays_ahead(a, race.branches, i, j, share.places - 1)
     standings.ahead_wins(
       race,
@@ -63,7 +63,7 @@ proof fn stays_ahead(allocation: Allocation, branches: [Branch], i: Int, j: Int,
   require is_permutation(allocation.council.branches, branches)
   require 0 <= i < allocation.shares.size and 0 <= j < branches.size
   require allocation.council.branches[i] == branches[j]
-  require branches[j].minimum <= held < at_best(allocation.shares[i])
+  require branches[j].floor() <= held < at_best(allocation.shares[i])
 
   spec race = Race { ..race_of(allocation), branches }
   spec certain = reordered(allocation, branches)
@@ -78,7 +78,7 @@ proof fn stays_ahead(allocation: Allocation, branches: [Branch], i: Int, j: Int,
     == standings.certain_places(allocation)
   permutation_has_same_items(allocation.council.branches, branches)
   prove every k, branch in branches {
-    certain[k] >= branch.minimum
+    certain[k] >= branch.floor()
       and if certain[k] < branch.ceiling() {
         leads(race, Bid { branch: branches[j], held }, Bid { branch, held: certain[k] }, strictly)
       }

@@ -1,6 +1,6 @@
 // Each branch's exact share of the places, before any rounding. Python works these out too, in
 // another way, so that largest remainder isn't checked against its own figures.
-import ./council { Branch, Council, Count, differ_only_in_members }
+import ./council { Branch, Council, Count, differ_only_in_members, have_same_limits }
 import ./totals
 
 // So many places for so many members. Quotas are counted in 1/members of a place, to stay whole.
@@ -8,7 +8,7 @@ pub data Rate { places: Count, members: Count } where members > 0
 
 pub spec fn exact_quota(branch: Branch, rate: Rate) -> Int {
   proportional = branch.members * rate.places
-  min(max(proportional, branch.minimum * rate.members), branch.ceiling() * rate.members)
+  min(max(proportional, branch.floor() * rate.members), branch.ceiling() * rate.members)
 }
 
 pub spec fn quotas_add_up(council: Council, rate: Rate) -> Bool {
@@ -22,7 +22,7 @@ fn Rate.proportional(self, branch: Branch) -> i128 { i128(branch.members) * @pla
 pub fn Rate.quota(self, branch: Branch) -> i128 {
   claim result == exact_quota(branch, self)
 
-  min(max(@proportional(branch), @scaled(branch.minimum)), @scaled(branch.ceiling()))
+  min(max(@proportional(branch), @scaled(branch.floor())), @scaled(branch.ceiling()))
 }
 
 // Returns a rate at which the quotas add up to the council's size.
@@ -55,7 +55,7 @@ fn find_rate(council: Council) -> Rate {
       branch = branches[at]
       is_held = (rate.quota(branch) - rate.proportional(branch)).sign() == adjustment.sign()
       if is_held {
-        places -= if adjustment > 0 { branch.minimum } else { branch.ceiling() }
+        places -= if adjustment > 0 { branch.floor() } else { branch.ceiling() }
       }
 
       not is_held
@@ -121,7 +121,7 @@ spec fn scaled_quotas(branches: [Branch], rate: Rate, factor: Int) -> [Int] {
 }
 
 proof fn quota_rises(a: Branch, a_rate: Rate, b: Branch, b_rate: Rate) {
-  require a.minimum == b.minimum and a.cap == b.cap and a.members <= b.members
+  require have_same_limits(a, b) and a.members <= b.members
   require not a.has_minimum_above_cap()
   require a_rate.places * b_rate.members <= b_rate.places * a_rate.members
 
@@ -137,7 +137,7 @@ proof fn quota_scales(branch: Branch, rate: Rate, factor: Int) {
   spec whole = rate.members * factor
 
   claim exact_quota(branch, rate) * factor == min(
-    max(branch.members * rate.places * factor, branch.minimum * whole),
+    max(branch.members * rate.places * factor, branch.floor() * whole),
     branch.ceiling() * whole,
   )
 }

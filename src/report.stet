@@ -27,7 +27,7 @@ pub fn write(council: Council) -> Text {
 fn places_section(council: Council, allocations: [Allocation]) -> Text {
   var rows: List<List<Text>> = [["Branch", "Members", "Minimum", "Cap"] + titles()]
   for at, branch in council.branches {
-    minimum = if branch.minimum > 0 { branch.minimum.with_commas() } else { "" }
+    minimum = blank_if_zero(branch.minimum)
     cap = branch.cap.map(cap => cap.with_commas()) else ""
     shares = allocations.map(allocation => share_text(allocation.shares[at]))
     rows.push([branch.name, branch.members.with_commas(), minimum, cap] + shares)
@@ -55,7 +55,7 @@ fn change_section(council: Council, allocations: [Allocation]) -> Text? {
     held = try branch.held
     sitting += held
     changes = allocations.map(allocation => change_text(allocation.shares[at], held))
-    rows.push([branch.name, held.with_commas(), ""] + changes)
+    rows.push([branch.name, held.with_commas(), blank_if_zero(branch.protected_places())] + changes)
   }
 
   "Change from the sitting council of {sitting.text().with_commas()}\n{table_text(rows)}"
@@ -184,6 +184,10 @@ fn range_text(range: Range) -> Text {
     1 => "{least} or {most}"
     else => "{least} to {most}"
   }
+}
+
+fn blank_if_zero(places: Count) -> Text {
+  if places > 0 { places.with_commas() } else { "" }
 }
 
 fn titles() -> List<Text> { Method.all.map(method => "{method.title}") }

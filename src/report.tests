@@ -1,4 +1,5 @@
 import ./council { Branch }
+import ./model
 import ./samples { SmallCouncil, unlimited }
 
 // The section of the report whose heading starts like this.
@@ -61,11 +62,10 @@ test "the sitting council may be of any size" {
   expect rows[2][..3] == ["C", "0", "+1,000"]
 }
 
-test "held places add their section, and change nothing else" (small: SmallCouncil, held: [u8; 5]) {
-  council = small.build()
-  var branches = copy council.branches
-  for at, edit branch in branches { branch.held = held[at] }
-  report = write(Council(council.size, branches))
+test "held places add their section, and change nothing else" (small: SmallCouncil) {
+  sitting = SmallCouncil { ..small, max_loss: none }.build()
+  council = Council(sitting.size, sitting.branches.map(branch => Branch { ..branch, held: none }))
+  report = write(sitting)
   expect report.replace("{section_in(report, "Change from")}\n\n", "") == write(council)
 }
 
@@ -181,6 +181,7 @@ test "every figure is printed for its own branch and method" (small: SmallCounci
   council = small.build()
   report = write(council)
   places = rows_of(section_in(report, "Places"))
+  changes = rows_of(section_in(report, "Change from"))
   distances = rows_of(section_in(report, "Members from"))
   var ties = List<Text>(), closest = List<Text>(), losers = List<Text>()
   for column, method in Method.all {
@@ -191,6 +192,13 @@ test "every figure is printed for its own branch and method" (small: SmallCounci
       row = places[at]
       expect row[..2] == [branch.name, "{branch.members}"]
       expect row[row.size - 5 + column] == plain_share(allocation.shares[at])
+
+      held = branch.held else panic("the samples have held places")
+      protected = model.protected(branch)
+      first_method = changes[at].size - 5
+      expect changes[at][..first_method].join(" ")
+        == "{branch.name} {held}{if protected > 0 { " {protected}" } else { "" }}"
+      expect changes[at][first_method + column] == plain_change(allocation.shares[at], held)
 
       Margins { to_gain, to_lose } = all_margins[at]
       expect distances[at][0] == branch.name
@@ -231,6 +239,15 @@ fn or_else(lines: [Text], if_empty: Str) -> List<Text> {
 
 fn plain_share(share: Share) -> Text {
   if share.is_tied { "{share.places} or {share.places + 1}" } else { "{share.places}" }
+}
+
+fn plain_change(share: Share, held: Int) -> Text {
+  var cells = List<Text>()
+  for places in share.places..=share.most() {
+    cells.push(if places > held { "+{places - held}" } else { "{places - held}" })
+  }
+
+  cells.join(" or ")
 }
 
 fn plain_margin(sign: Str, margin: Margin) -> Text {

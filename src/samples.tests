@@ -11,16 +11,30 @@ fn name_for(at: Int) -> Text { "{Char(u8('A' + at))}" }
 // The numbers are small, so that ties are common and limits often matter.
 type Members = Int where 0 <= it <= 12
 type Places = Int where 0 <= it <= 3
+type Held = Int where 0 <= it <= 5
 type Spare = Int where 0 <= it <= 9
-pub data SmallBranch { members: Members, minimum: Places?, room: Places? }
-pub data SmallCouncil { first: SmallBranch, others: [SmallBranch?; 4], spare_places: Spare }
+pub data SmallBranch { members: Members, minimum: Places?, room: Places?, held: Held }
+
+pub data SmallCouncil {
+  first: SmallBranch,
+  others: [SmallBranch?; 4],
+  spare_places: Spare,
+  max_loss: Places?,
+}
 
 pub fn SmallCouncil.build(self) -> Council {
   var branches = List<Branch>()
   for at, small in [@first] + @others.filter_map(other => other) {
     minimum = small.minimum else 0
     cap = small.room.map(room => minimum + room)
-    branches.push(Branch { name: name_for(at), members: small.members, minimum, cap })
+    branches.push(Branch {
+      name: name_for(at),
+      members: small.members,
+      minimum,
+      cap,
+      held: small.held,
+      max_loss: @max_loss,
+    })
   }
 
   fit(branches, @spare_places)
@@ -28,8 +42,8 @@ pub fn SmallCouncil.build(self) -> Council {
 
 // Any of these may be huge, as long as the totals fit.
 type Huge = Int where 0 <= it <= Int.max_value() / 8
-pub data LargeBranch { members: Huge, minimum: Huge, room: Huge? }
-pub data LargeCouncil { branches: [LargeBranch; 4], spare_places: Count }
+pub data LargeBranch { members: Huge, minimum: Huge, room: Huge?, held: Huge }
+pub data LargeCouncil { branches: [LargeBranch; 4], spare_places: Count, max_loss: Huge? }
 
 pub fn LargeCouncil.build(self) -> Council {
   var branches = List<Branch>()
@@ -40,15 +54,17 @@ pub fn LargeCouncil.build(self) -> Council {
       members: large.members,
       minimum: large.minimum,
       cap,
+      held: large.held,
+      max_loss: @max_loss,
     })
   }
 
   fit(branches, @spare_places)
 }
 
-// A council with that many places beyond the minimums, or as many as the branches can hold.
+// A council with that many places beyond the floors, or as many as the branches can hold.
 fn fit(branches: [Branch], spare_places: Count) -> Council {
-  wanted = branches.sum(branch => i128(branch.minimum)) + spare_places
+  wanted = branches.sum(branch => i128(branch.floor())) + spare_places
   room = branches.sum(branch => i128(branch.ceiling()))
   Council(Int(min(min(wanted, room), Int.max_value())), branches)
 }

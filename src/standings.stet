@@ -53,7 +53,7 @@ pub spec fn is_ahead(race: Race, at: Int, held: [Int], strictly: Bool) -> Bool {
     and own.held < own.branch.ceiling()
     and every i, branch in race.branches {
       if i != at {
-        held[i] >= branch.minimum
+        held[i] >= branch.floor()
           and if held[i] < branch.ceiling() {
             leads(race, own, Bid { branch, held: held[i] }, strictly)
           }
@@ -68,11 +68,11 @@ pub spec fn is_behind(race: Race, at: Int, held: [Int], strictly: Bool) -> Bool 
   own = Bid { branch: race.branches[at], held: held[at] }
   held.sum() >= race.size
     and is_real(own)
-    and own.held >= own.branch.minimum
+    and own.held >= own.branch.floor()
     and every i, branch in race.branches {
       if i != at {
         held[i] <= branch.ceiling()
-          and if held[i] > branch.minimum {
+          and if held[i] > branch.floor() {
             leads(race, Bid { branch, held: held[i] - 1 }, own, strictly)
           }
       }
@@ -109,7 +109,7 @@ pub proof fn within_limits(allocation: Allocation, at: Int) {
 
   spec (branch, share) = (allocation.council.branches[at], allocation.shares[at])
 
-  claim branch.minimum <= share.places and at_best(share) <= branch.ceiling()
+  claim branch.floor() <= share.places and at_best(share) <= branch.ceiling()
   claim if share.is_tied { allocation.open_places > 0 }
   claim (allocation.open_places > 0)
     == (possible_places(allocation).sum() > allocation.council.size)
@@ -126,7 +126,7 @@ pub proof fn winners_lead(allocation: Allocation, i: Int, i_held: Int, j: Int, j
   spec (i_share, j_share) = (allocation.shares[i], allocation.shares[j])
   spec (method, rate) = (allocation.method, allocation.rate)
 
-  require winner.branch.minimum <= i_held < at_best(i_share)
+  require winner.branch.floor() <= i_held < at_best(i_share)
   require j_share.places <= j_held < loser.branch.ceiling()
 
   claim is_real(winner) and is_real(loser)
@@ -228,7 +228,7 @@ pub proof fn members_never_hurt(before: Allocation, after: Allocation, at: Size)
   claim at_best(after.shares[at]) >= at_best(before.shares[at])
 
   spec (race, share) = (race_of(before), before.shares[at])
-  if share.places > race.branches[at].minimum {
+  if share.places > race.branches[at].floor() {
     spec held = certain_places(before).with_item_at(at, share.places - 1)
 
     // It was ahead for its last place, so it still wins that.
@@ -247,7 +247,7 @@ pub proof fn members_never_hurt(before: Allocation, after: Allocation, at: Size)
 
 proof fn holder_is_ahead(allocation: Allocation, at: Int, held: Int) {
   require 0 <= at < allocation.shares.size
-  require allocation.council.branches[at].minimum <= held < at_best(allocation.shares[at])
+  require allocation.council.branches[at].floor() <= held < at_best(allocation.shares[at])
 
   spec (race, certain) = (race_of(allocation), certain_places(allocation))
   spec strictly = held < allocation.shares[at].places

@@ -1,3 +1,4 @@
+import ./model
 import ./samples { SmallCouncil }
 
 // The proof only speaks of answers that pass the check, so this also shows that there are some.
@@ -5,7 +6,12 @@ test "more members never hurt a branch" (small: SmallCouncil, method: Method, pi
   council = small.build()
   at = pick % council.branches.size
   members = council.branches[at].members + added
-  grown = council.with_members(at, members) else panic("more members always fit")
+  grown = council.with_members(at, members) else {
+    // More members always fit, unless the first one brings protected places that don't.
+    expect model.is_shut_out(council, at)
+    return
+  }
+
   before = Allocation.of(council, method).shares[at]
   after = Allocation.of(grown, method).shares[at]
   expect after.places >= before.places and after.most() >= before.most()

@@ -1,7 +1,7 @@
 // The order in which a method awards places. A branch has a turn for each place that it could win,
 // and the earliest turns win.
 import big
-import ./council { Branch, Count }
+import ./council { Branch, Count, have_same_limits }
 import ./methods { Method }
 import ./quotas { Rate, exact_quota, quota_at_most }
 
@@ -84,7 +84,7 @@ pub proof fn better_claims_go_first(
 }
 
 pub proof fn smaller_never_outranks(method: Method, rate: Rate, small: Bid, large: Bid) {
-  require small.branch.minimum == large.branch.minimum and small.branch.cap == large.branch.cap
+  require have_same_limits(small.branch, large.branch)
   require 0 < small.branch.members <= large.branch.members
 
   claim if small.held >= large.held >= 0 { not outranks(method, rate, small, large) }

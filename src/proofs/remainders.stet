@@ -24,7 +24,7 @@ proof fn rounding_fits(branch: Branch, rate: Rate, cutoff: Int) {
   spec quota = exact_quota(branch, rate)
   spec places = round(quota, rate.members, cutoff)
 
-  claim branch.minimum <= places <= branch.ceiling()
+  claim branch.floor() <= places <= branch.ceiling()
   claim cutoff - rate.members <= quota - places * rate.members < cutoff
 }
 

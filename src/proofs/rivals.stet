@@ -9,7 +9,7 @@ spec fn bid_of(allocation: Allocation, at: Int, held: Int) -> Bid {
 
 spec fn can_lose(allocation: Allocation, at: Int) -> Bool {
   0 <= at < allocation.shares.size
-    and at_best(allocation.shares[at]) > allocation.council.branches[at].minimum
+    and at_best(allocation.shares[at]) > allocation.council.branches[at].floor()
 }
 
 spec fn has_room(allocation: Allocation, at: Int) -> Bool {
@@ -74,6 +74,7 @@ spec fn is_between(allocation: Allocation, at: Int, held: Int, rival: Rival) -> 
   share = allocation.shares[at]
   is_gain = held == share.places
     and allocation.council.branches[at].cap != held
+    and allocation.council.branches[at].protection() <= held
     and is_weakest_holder(allocation, at, rival)
   is_loss = held == at_best(share) - 1
     and can_lose(allocation, at)
@@ -196,7 +197,7 @@ proof fn trailing_the_rival(
   }
 
   prove every i, branch in branches {
-    if i != at and others[i] > branch.minimum {
+    if i != at and others[i] > branch.floor() {
       leads(race, Bid { branch, held: others[i] - 1 }, own, strictly)
     }
   } by {
