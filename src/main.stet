@@ -1,34 +1,54 @@
-// apportion --size N [FILE]
+// apportion --size N [--max-loss N] [--final METHOD] [FILE]
 //
-// Reads the branches from a CSV file, or from standard input, and prints the report.
+// Reads the branches from a CSV file, or from standard input, and prints the report or a final
+// list.
 import cli
 import io
 import system
-import ./allocation { WrongAnswer }
+import ./allocation { Allocation, WrongAnswer }
 import ./council { Council, Count, Refusal }
+import ./final_list { DrawRefusal, FinalList }
+import ./methods { Method }
 import ./report
 import ./roster { RosterError }
 
 // The report also tries a council that's one larger.
 type CouncilSize = Int where 1 <= it < Int.max_value(), "has to be from 1 to 9223372036854775806"
 
+// A plain Method won't do as an option, since cli would also take a name such as sainte_lague.
+type MethodName { method: Method }
+
+MethodName is Shown {
+  fn text(self) -> Text { @method.name.replace("_", "-") }
+}
+
+MethodName is FromText {
+  misfit = "has to be largest-remainder, dhondt, sainte-lague, huntington-hill or adams"
+
+  fn read(text: Str) -> MethodName? {
+    Method.all.map(method => MethodName { method }).first_where(name => name.text() == text)
+  }
+}
+
 // Divides a council's places among branches by five standard methods. FILE is CSV with the columns
 // branch and members, and optionally minimum, cap and held (its places in the sitting council).
-// Without FILE, standard input is read.
+// Without FILE, standard input is read. METHOD is largest-remainder, dhondt, sainte-lague,
+// huntington-hill or adams.
 data Options {
-  size: CouncilSize,  // the number of places in the council
-  max_loss: Count?,   // the most of its held places that a branch may lose
+  size: CouncilSize,   // the number of places in the council
+  max_loss: Count?,    // the most of its held places that a branch may lose
+  final: MethodName?,  // print only this method's allocation, as CSV
   file: cli.File?,
 }
 
 Options is cli.Cli {
-  size as "--size N", max_loss as "--max-loss N", file as "FILE"
+  size as "--size N", max_loss as "--max-loss N", final as "--final METHOD", file as "FILE"
 }
 
 type NotUtf8 {}
 type NoHeldColumn {}
 
-fn report_for(options: Options) -> Text {
+fn output_for(options: Options) -> Text {
   bytes = io.reader_or_stdin(options.file?.path()).read_all()
   var branches = roster.read(bytes.utf8() else fail NotUtf8 {})
   for edit branch in branches {
@@ -38,7 +58,9 @@ fn report_for(options: Options) -> Text {
 
   // This is only for the reader. No method looks at the order.
   branches.sort_by(branch => (-branch.members, branch.name[..]))
-  report.write(Council(options.size, branches))
+  council = Council(options.size, branches)
+  method = options.final?.method else return report.write(council)
+  FinalList(Allocation.of(council, method)).csv()
 }
 
 // Prints the message on standard error, with any control characters escaped, and returns the code.
@@ -48,9 +70,10 @@ fn stop(exit_code: u8, message: Str) -> u8 {
 
 fn main() -> u8 {
   options = cli.read<Options>("apportion") catch e { return cli.report(e) }
-  text = report_for(options) catch e {
+  text = output_for(options) catch e {
     return match e {
       Refusal(refusal) => stop(1, "refused: {refusal.reason()}")
+      DrawRefusal(refusal) => stop(1, "refused: {refusal.reason()}")
       io.Error(error) => stop(2, "{error}")
       NotUtf8(_) => stop(2, "the input isn't UTF-8, so save it as \"CSV UTF-8\"")
       RosterError(error) => stop(2, error.reason())

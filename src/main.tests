@@ -268,3 +268,53 @@ test "--max-loss needs a count and a held column, even if the council is refused
     expect run_command("--size 1 --max-loss 0", input: "branch,members,held\nA,5,").exit_code == 0
   })
 }
+
+test "the final list is in the report's order, and obeys the limit on losses" with scenarios {
+  input = """
+    branch,members,minimum,cap,held
+    Closed,0,,,2
+    "Moor, ""Old\"\"\",430,1,,4
+    Uplands,1870,,,
+    Harbour,3215,,,2
+    Capital,9140,,7,9
+    """
+  with_tool(() => {
+    expect run_command("--size 15 --max-loss 1 --final sainte-lague", input: input) == printed("""
+      branch,members,held,places,change,lot
+      Capital,9140,9,7,-2,
+      Harbour,3215,2,3,1,
+      Uplands,1870,0,2,2,
+      "Moor, ""Old\"\"\",430,4,3,-1,
+      Closed,0,2,0,-2,
+
+      """)
+  })
+}
+
+test "--final works out the method that it names, and no other" with scenarios {
+  at = each(0..5)
+  name = ["largest-remainder", "dhondt", "sainte-lague", "huntington-hill", "adams"][at]
+  with_tool(() => {
+    expect run_command("--size 3 --final {name} one.csv").exit_code == 0
+  })
+
+  expect Methods.apportion.calls.map(call => call.args.method) == [Method.all[at]]
+}
+
+const three_tied = "branch,members\nWest,100\nCity,300\nNorth East,100\nSouth,100\n"
+
+test "there's no final list while a tie is unsettled" with scenarios {
+  with_tool(() => {
+    expect run_command("--size 10 --final largest-remainder", input: three_tied)
+      == refusal(1, "refused: North East, South and West are tied for 2 places")
+  })
+}
+
+test "an unknown method is a wrong option, even if the council is refused" with scenarios {
+  with_tool(() => {
+    for name in ["hare", "", "sainte_lague", "Adams"] {
+      wrong = run_command("--size 1 --final={name}", input: overprotected)
+      expect wrong.exit_code == 2 and wrong.stdout == "" and wrong.stderr.contains("--final")
+    }
+  })
+}

@@ -72,16 +72,20 @@ fn ties_section(allocations: [Allocation]) -> Text {
   var lines = List<Text>()
   for allocation in allocations {
     if allocation.open_places == 0 { continue }
-    var names = List<Text>()
-    for at, share in allocation.shares {
-      if share.is_tied { names.push(allocation.council.branches[at].name) }
-    }
-
-    places = allocation.open_places.with_noun("place")
-    lines.push("{allocation.method.title}: {list_text(names)} are tied for {places}.")
+    lines.push("{allocation.method.title}: {tie_text(allocation)}.")
   }
 
   section("Exact ties, which the association has to settle", lines, "There are none.")
+}
+
+// The allocation has to have a tie.
+pub fn tie_text(allocation: Allocation) -> Text {
+  var names = List<Text>()
+  for at, share in allocation.shares {
+    if share.is_tied { names.push(allocation.council.branches[at].name) }
+  }
+
+  "{list_text(names)} are tied for {allocation.open_places.with_noun("place")}"
 }
 
 // `all_margins` has a list for each method.
