@@ -1,25 +1,99 @@
-// One method's allocation with no place left open, which the secretary gets as CSV.
+// One method's allocation with its tie settled by lot, which the secretary gets as CSV.
 import ./allocation { Allocation }
-import ./council { Council, Count, fills }
+import ./council { Branch, Council, fills }
 import ./report
+import ./roster { key_for }
+import ./ties { is_settlement }
 
-pub type FinalList { council: Council, places: List<Count> }
+type Lot = won | lost
+
+// `lots` has none for a branch that wasn't in the tie.
+pub type FinalList { council: Council, places: List<Int>, lots: List<Lot?> }
   // **It adds up, within every minimum, cap and limit on losses.**
   claim fills(@council.size, @council.branches, @places)
+  claim @lots.size == @places.size
 
-pub type DrawRefusal = unsettled(Allocation)
+pub type WrongWinner = not_a_branch(Text) | named_twice(Text)
 
-pub fn DrawRefusal.reason(self) -> Text {
+pub fn WrongWinner.reason(self) -> Text {
   match self {
-    :unsettled(allocation) => report.tie_text(allocation)
+    :not_a_branch(name) => "--winner \"{name}\" isn't one of the branches"
+    :named_twice(name) => "--winner \"{name}\" is named twice"
   }
 }
 
-pub fn FinalList.new(allocation: Allocation) -> FinalList {
-  claim succeeds == (allocation.open_places == 0)
+// Returns whether each of the branches is named.
+pub fn find_winners(branches: [Branch], names: [Text]) -> List<Bool> {
+  claim if succeeds {
+    result.size == branches.size and every at, branch in branches {
+      result[at] == any name in names { key_for(name) == key_for(branch.name) }
+    }
+  }
 
-  if allocation.open_places > 0 { fail DrawRefusal.unsettled(allocation) }
-  FinalList { council: allocation.council, places: allocation.shares.map(share => share.places) }
+  keys = branches.map(branch => key_for(branch.name))
+  known = Set.of(keys)
+  var named = Set<Text>()
+  for name in names {
+    key = key_for(name)
+    if not known.has(key) { fail WrongWinner.not_a_branch(name) }
+    if not named.add(key) { fail WrongWinner.named_twice(name) }
+  }
+
+  keys.map(key => named.has(key))
+}
+
+pub type DrawRefusal = no_tie | unsettled(Allocation)
+
+pub fn DrawRefusal.reason(self) -> Text {
+  match self {
+    :no_tie => "there is no tie to settle"
+    :unsettled(allocation) => report.tie_text(allocation)
+      + ", so name {allocation.open_places.with_commas()} of them with --winner"
+  }
+}
+
+pub fn FinalList.new(allocation: Allocation, is_winner: [Bool]) -> FinalList {
+  require is_winner.size == allocation.shares.size
+
+  // **A draw is accepted just if it has a winner from the tie for each open place.**
+  claim succeeds
+    == (is_winner.count(has_won => has_won) == allocation.open_places
+      and every at, share in allocation.shares {
+        if is_winner[at] { share.is_tied }
+      })
+
+  claim if fails refusal {
+    (refusal is :no_tie) == not allocation.shares.any(share => share.is_tied)
+  }
+
+  // **Each winner gets its tied place, and nothing else changes.**
+  claim if succeeds {
+    result.council == allocation.council
+      and is_settlement(allocation, result.places)
+      and every at, share in allocation.shares {
+        result.places[at] == (if is_winner[at] { share.places + 1 } else { share.places })
+          and (result.lots[at] is some(:won)) == is_winner[at]
+          and (result.lots[at] is some(:lost)) == (share.is_tied and not is_winner[at])
+      }
+  }
+
+  shares = allocation.shares
+  var is_settled = is_winner.count(has_won => has_won) == allocation.open_places
+  for at, share in shares {
+    if is_winner[at] and not share.is_tied { is_settled = false }
+  }
+
+  if not is_settled {
+    fail if allocation.open_places == 0 { DrawRefusal.no_tie } else { :unsettled(allocation) }
+  }
+
+  places = List.filled_by(shares.size, at => shares[at].places + Int(is_winner[at]))
+  lots = List.filled_by(shares.size, at => lot_for(shares[at].is_tied, is_winner[at]))
+  FinalList { council: allocation.council, places, lots }
+}
+
+fn lot_for(is_tied: Bool, has_won: Bool) -> Lot? {
+  if not is_tied { none } else if has_won { :won } else { :lost }
 }
 
 pub fn FinalList.csv(self) -> Text {
@@ -28,7 +102,8 @@ pub fn FinalList.csv(self) -> Text {
     places = @places[at]
     held = branch.held.map(count => "{count}") else ""
     change = branch.held.map(count => "{places - count}") else ""
-    text.add("{name_cell(branch.name)},{branch.members},{held},{places},{change},\n")
+    lot = @lots[at]?.name else ""
+    text.add("{name_cell(branch.name)},{branch.members},{held},{places},{change},{lot}\n")
   }
 
   text

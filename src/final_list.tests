@@ -1,8 +1,10 @@
 import csv
-import ./council { Branch }
+import ./methods { Method }
+import ./model
+import ./samples { SmallCouncil }
 
 fn csv_of(branch: Branch) -> Text {
-  FinalList(Allocation.of(Council(2_000, [branch]), :adams)).csv()
+  FinalList(Allocation.of(Council(2_000, [branch]), :adams), [false]).csv()
 }
 
 fn row_of(branch: Branch) -> Text { csv_of(branch).lines()[1] }
@@ -26,4 +28,21 @@ test "a name is quoted just if it has a comma or a double quote" {
 test "any printable name reads back from the list" (name: Text) {
   if name.chars.any(char => char.is_unsafe_to_print()) { return }
   expect csv.rows(csv_of(Branch { name, members: 1 }), ',')[1] == [name, "1", "", "2000", "", ""]
+}
+
+test "the draws that are accepted give just the plain version's outcomes" (
+  small: SmallCouncil,
+  method: Method,
+) {
+  council = small.build()
+  allocation = Allocation.of(council, method)
+  var lists = List<List<Int>>()
+  for draw in 0..(1 << council.branches.size) {
+    is_winner = List.filled_by(council.branches.size, at => ((draw >> at) & 1) == 1)
+    list = FinalList(allocation, is_winner) catch DrawRefusal(_) { continue }
+    rows = csv.rows(list.csv(), ',')
+    lists.push(rows[1..].map(row => row[3].to_int() else panic("places are numbers")))
+  }
+
+  expect lists.sorted() == model.possible_outcomes(method, council.size, council.branches).sorted()
 }

@@ -1,4 +1,4 @@
-// apportion --size N [--max-loss N] [--final METHOD] [FILE]
+// apportion --size N [--max-loss N] [--final METHOD [--winner NAME]...] [FILE]
 //
 // Reads the branches from a CSV file, or from standard input, and prints the report or a final
 // list.
@@ -7,7 +7,7 @@ import io
 import system
 import ./allocation { Allocation, WrongAnswer }
 import ./council { Council, Count, Refusal }
-import ./final_list { DrawRefusal, FinalList }
+import ./final_list { DrawRefusal, FinalList, WrongWinner }
 import ./methods { Method }
 import ./report
 import ./roster { RosterError }
@@ -35,14 +35,19 @@ MethodName is FromText {
 // Without FILE, standard input is read. METHOD is largest-remainder, dhondt, sainte-lague,
 // huntington-hill or adams.
 data Options {
-  size: CouncilSize,   // the number of places in the council
-  max_loss: Count?,    // the most of its held places that a branch may lose
-  final: MethodName?,  // print only this method's allocation, as CSV
+  size: CouncilSize,    // the number of places in the council
+  max_loss: Count?,     // the most of its held places that a branch may lose
+  final: MethodName?,   // print only this method's allocation, as CSV
+  winners: List<Text>,  // a branch that won a tied place by lot
   file: cli.File?,
-}
+} where winners.is_empty() or final is not none, "--winner needs --final"
 
 Options is cli.Cli {
-  size as "--size N", max_loss as "--max-loss N", final as "--final METHOD", file as "FILE"
+  size as "--size N",
+  max_loss as "--max-loss N",
+  final as "--final METHOD",
+  winners as "--winner NAME",
+  file as "FILE"
 }
 
 type NotUtf8 {}
@@ -58,9 +63,12 @@ fn output_for(options: Options) -> Text {
 
   // This is only for the reader. No method looks at the order.
   branches.sort_by(branch => (-branch.members, branch.name[..]))
+
+  // A wrong option has to be found before any refusal.
+  is_winner = final_list.find_winners(branches, options.winners)
   council = Council(options.size, branches)
   method = options.final?.method else return report.write(council)
-  FinalList(Allocation.of(council, method)).csv()
+  FinalList(Allocation.of(council, method), is_winner).csv()
 }
 
 // Prints the message on standard error, with any control characters escaped, and returns the code.
@@ -78,6 +86,7 @@ fn main() -> u8 {
       NotUtf8(_) => stop(2, "the input isn't UTF-8, so save it as \"CSV UTF-8\"")
       RosterError(error) => stop(2, error.reason())
       NoHeldColumn(_) => stop(2, "--max-loss needs a column named held")
+      WrongWinner(wrong) => stop(2, wrong.reason())
       WrongAnswer(wrong) => stop(4, "bug: the {wrong.method.title} allocation failed its check")
     }
   }

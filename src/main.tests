@@ -303,10 +303,61 @@ test "--final works out the method that it names, and no other" with scenarios {
 
 const three_tied = "branch,members\nWest,100\nCity,300\nNorth East,100\nSouth,100\n"
 
-test "there's no final list while a tie is unsettled" with scenarios {
+const draw = "--size 10 --final largest-remainder"
+
+test "each winner gets its tied place, in any order and however it's typed" with scenarios {
+  settled = printed("""
+    branch,members,held,places,change,lot
+    City,300,,5,,
+    North East,100,,2,,won
+    South,100,,1,,lost
+    West,100,,2,,won
+
+    """)
   with_tool(() => {
-    expect run_command("--size 10 --final largest-remainder", input: three_tied)
-      == refusal(1, "refused: North East, South and West are tied for 2 places")
+    expect run_command("{draw} --winner West --winner 'north  east'", input: three_tied) == settled
+
+    disguised = "--winner ' NORTH\u{a0}ea\u{ad}st' --winner west\u{200b}"
+    expect run_command("{draw} {disguised}", input: three_tied) == settled
+  })
+}
+
+test "there's no final list while a tie is unsettled" with scenarios {
+  unsettled = refusal(
+    1,
+    "refused: North East, South and West are tied for 2 places, so name 2 of them with --winner",
+  )
+  winners = each(
+    "",
+    "--winner West",
+    "--winner West --winner City",
+    "--winner West --winner South --winner City",
+    "--winner West --winner South --winner 'North East'",
+  )
+  with_tool(() => {
+    expect run_command("{draw} {winners}", input: three_tied) == unsettled
+  })
+}
+
+test "a winner is refused if there's no tie, but the council is refused first" with scenarios {
+  with_tool(() => {
+    expect run_command("--size 3 --final adams --winner North one.csv")
+      == refusal(1, "refused: there is no tie to settle")
+    expect run_command("--size 1 --final adams --winner A", input: overprotected)
+      == refusal(1, "refused: the minimums add up to 2, but the council's size is only 1")
+  })
+}
+
+test "a wrong winner is a wrong option, even if the council is refused" with scenarios {
+  with_tool(() => {
+    expect run_command("{draw} --winner West --winner WEST", input: three_tied)
+      == refusal(2, `--winner "WEST" is named twice`)
+    expect run_command("--size 1 --final adams --winner A --winner a", input: overprotected)
+      == refusal(2, `--winner "a" is named twice`)
+    expect run_command("--size 1 --final adams --winner Z", input: overprotected)
+      == refusal(2, `--winner "Z" isn't one of the branches`)
+    expect run_command("--size 1 --winner A", input: overprotected)
+      == refusal(2, "--winner needs --final (see --help)")
   })
 }
 

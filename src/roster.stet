@@ -144,7 +144,7 @@ fn read_branch(sheet: Sheet) -> Branch {
 }
 
 // Two names are the same if their keys are. A key is only for comparing, and is never printed.
-fn key_for(name: Str) -> Text {
+pub fn key_for(name: Str) -> Text {
   var visible = ""
   for char in name.chars {
     if char is not '\u{ad}' | '\u{200b}'..='\u{200d}' | '\u{2060}' | '\u{feff}' {
