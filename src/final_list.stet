@@ -33,7 +33,12 @@ pub fn find_winners(branches: [Branch], names: [Text]) -> List<Bool> {
   keys = branches.map(branch => key_for(branch.name))
   known = Set.of(keys)
   var named = Set<Text>()
-  for name in names {
+  for done, name in names {
+    invariant every branch in branches {
+      named.has(key_for(branch.name))
+        == any earlier in names[..done] { key_for(earlier) == key_for(branch.name) }
+    }
+
     key = key_for(name)
     if not known.has(key) { fail WrongWinner.not_a_branch(name) }
     if not named.add(key) { fail WrongWinner.named_twice(name) }

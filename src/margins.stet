@@ -124,6 +124,7 @@ fn to_gain(allocation: Allocation, rivals: Rivals, at: Size) -> Margin {
 
   // Only a branch with no members can be short of its protection, which comes with the first one.
   if held < branch.protection() {
+    proof first_member_decides(allocation, at)
     can_join = allocation.council.with_members(at, 1) is not none
     return if can_join { :outright(1, false) } else { :out_of_reach }
   }

@@ -32,6 +32,21 @@ proof fn gains_are_in_range(allocation: Allocation, at: Size) {
   }
 }
 
+// If the council has room for a branch with some members, it has room for it with one.
+proof fn first_member_decides(allocation: Allocation, at: Size) {
+  require at < allocation.shares.size
+
+  spec branches = allocation.council.branches
+
+  claim every other: Allocation {
+    if is_rerun(other, race_of(allocation), at) and other.council.branches[at].members > 0 {
+      can_have(allocation.council, at, 1)
+    }
+  } by {
+    prove other.council.branches == branches.with_item_at(at, other.council.branches[at])
+  }
+}
+
 // A loss takes fewer members, but enough to fill the council, and another branch with room.
 proof fn losses_are_in_range(allocation: Allocation, at: Size) {
   require at < allocation.shares.size
