@@ -42,6 +42,13 @@ test "an answer that breaks a limit, or could by winning a tie, is refused" {
   expect not accepts(council, :dhondt, [tied(2), tied(2), won(1)])
 }
 
+test "an answer that takes a protected place, or could by a lost tie, is refused" {
+  council = Council(4, unlimited([90]) + [Branch { name: "B", members: 60, held: 3, max_loss: 1 }])
+  expect accepts(council, :dhondt, [won(2), won(2)])
+  expect not accepts(council, :dhondt, [won(3), won(1)])
+  expect not accepts(council, :dhondt, [tied(2), tied(1)])
+}
+
 test "a tie that's settled, hidden from a branch or made up is refused" {
   method = each(Method.all)
   equal = Council(4, unlimited([10, 10, 10]))

@@ -22,3 +22,15 @@ printf 'branch,members\nA,4611686018427387904\nB,4611686018427387902\nC,1\n' > h
 whole=' +9,223,372,036,854,775,806'
 tied=' +9,223,372,036,854,775,804 \+ 2 tied'
 grep -Eq "^Total +9,223,372,036,854,775,807$whole$tied$whole$whole$whole\$" out
+
+# A final list doesn't wait for margins, which would take many minutes here. B1 keeps 1,001 of its
+# places, and the other 20,000 branches get one each and are tied for 5,000 more.
+awk 'BEGIN {
+  print "branch,members,held"
+  for (i = 1; i <= 20001; i++) printf "B%d,50,%d\n", i, i == 1 ? 1002 : 2
+}' > sitting.csv
+winners=$(awk 'BEGIN { for (i = 2; i <= 5001; i++) printf "--winner b%d\n", i }')
+"$PROGRAM" --size 26001 --max-loss 1 --final largest-remainder $winners sitting.csv > out
+grep -qx 'B1,50,1002,1001,-1,' out
+[ "$(grep -c ',50,2,2,0,won$' out)" = 5000 ]
+[ "$(grep -c ',50,2,1,-1,lost$' out)" = 15000 ]
