@@ -3,7 +3,8 @@
 Divides a council's places among branches by largest remainder, D'Hondt, Sainte-Laguë,
 Huntington-Hill and Adams. It prints the allocations side by side, any exact ties, how many members
 each branch is from gaining or losing a place, each method's three closest contests, and any branch
-that would lose out if the council grew by one.
+that would lose out if the council grew by one. It can also compare them with the sitting council,
+limit each branch's losses, and print one method's final list.
 
 ## Running it
 Building needs Python 3.11 or later and a C compiler. Keep tmp/main.foreign beside the program.
@@ -11,9 +12,9 @@ Building needs Python 3.11 or later and a C compiler. Keep tmp/main.foreign besi
     stet build
     tmp/main --size 18 example.csv
 
-The file is CSV, with the columns `branch` and `members`, and optionally `minimum` and `cap`, whose
-cells may be blank. A column with no heading is ignored if it's all blank, and refused if it has
-anything in it. With no file, standard input is read. Here is part of that report:
+The file is CSV, with the columns `branch` and `members`, and optionally `minimum`, `cap` and
+`held`, whose cells may be blank. A column with no heading is ignored if it's all blank, and refused
+if it has anything in it. With no file, standard input is read. Here is part of that report:
 
     Places in a council of 18
     Branch     Members  Minimum  Cap  Largest remainder  D'Hondt  Sainte-Laguë  Huntington-Hill  Adams
@@ -55,11 +56,34 @@ typed, in the kind or number of spaces between words, or by the invisible charac
 lists. **Repeats that are spelled differently aren't noticed:** North East and Northeast are two
 branches.
 
-It exits with 0 after a report, 1 if the council is refused, 2 for a wrong option or file, 3 if
-output was lost, and 4 if an allocation failed its check, which would be a bug.
+It exits with 0 after a report or a final list, 1 if the council or the draw is refused, 2 for a
+wrong option or file, 3 if output was lost, and 4 if an allocation failed its check, which would be
+a bug.
 
 200 branches take about half a second, 1,000 about five seconds, 3,000 about half a minute and
-10,000 two or three minutes.
+10,000 two or three minutes. A final list needs no margins, and takes 20 seconds for 100,000.
+
+## From the sitting council to a final list
+The column `held` has each branch's places now. With it, the report shows how many each would gain
+or lose under each method. By itself it changes no allocation.
+
+`--max-loss N` protects all but N of a branch's held places, up to its cap, as long as it has
+members. The greater of its minimum and its protected places then acts as its minimum, throughout
+the report. So a protected place is lost only with the branch's last member, and a first member
+brings the protection back. The council is refused if it's too small for those places.
+
+`--final METHOD` prints just that method's allocation, as CSV. The methods are `largest-remainder`,
+`dhondt`, `sainte-lague`, `huntington-hill` and `adams`. If there's a tie, the list is refused until
+you've drawn lots and named one tied branch with `--winner` for each open place:
+
+    tmp/main --size 6 --max-loss 1 --final adams --winner C branches.csv
+
+    branch,members,held,places,change,lot
+    A,50,3,3,0,
+    B,20,2,1,-1,lost
+    C,20,0,2,2,won
+
+Names are printed as typed, so a spreadsheet may take one that starts with `=` for a formula.
 
 ## How sure you can be
 src/methods.py works out each allocation with Python's `fractions`, in a sandbox. Nothing is proved
@@ -69,12 +93,15 @@ about it, so **its answer is checked on every call**, and there's no report if t
 - The places won outright and the places left open by a tie add up to the council's size. A tie has
   more branches in it than places.
 - No branch is below its minimum or above its cap, whoever wins the tie.
-- A place above a minimum is only won outright by a strictly better claim than that of every branch
-  with room for another. Tied branches have exactly equal claims, which beat those of the other
-  branches with room.
+- No branch that has members loses more than `--max-loss`, except as far as its cap forces, whoever
+  wins the tie. The limit raises no minimum further than that takes.
+- A place above a branch's minimum and protected places is only won outright by a strictly better
+  claim than that of every branch with room for another. Tied branches have exactly equal claims,
+  which beat those of the other branches with room.
 - Each branch gets the same places, and is tied or not, in whatever order the branches are listed.
   So only one answer can pass the check.
-- Of two branches with the same limits, the larger never does worse, and equal ones fare alike.
+- Of two branches with the same minimum, cap and protection, the larger never does worse, and equal
+  ones fare alike.
 - More members never hurt a branch, if no other branch changes.
 
 **Proved of the margins,** against any allocation of the changed council that would pass the check:
@@ -92,7 +119,14 @@ about it, so **its answer is checked on every call**, and there's no report if t
   moves a place between two other branches isn't counted as a contest (see NOTES.md).
 - A council is refused only if no allocation could fit it, or its members total 2^63 or more. For
   this, a branch with no members can hold only its minimum. The reason that's picked is true, and so
-  are its figures and the branch that it names.
+  are its figures and the branch that it names. Protected places are only given as the reason if no
+  other applies.
+- A final list adds up to the council's size, within every minimum, cap and limit on losses. It
+  differs from the allocation only by one place for each winner, and just the tied branches are
+  marked as having won or lost.
+- A draw is accepted just if its winners are all in the tie, and as many as its open places. The
+  winners are just the branches whose names match one that was given. Which names match, and that a
+  name is refused just if it's unknown or repeated, are only tested.
 - Comparing an allocation with the larger council's lists just the branches whose own shares are
   worse, once each, with their true figures. It may also list some `together`, and then one of their
   figures falls. If nobody is listed, then however today's tie is settled, the larger council's can
@@ -116,7 +150,12 @@ They're about runs that finish, and don't rule out a crash.
 - Reading the file, including generated files with their columns in any order, with blank columns,
   and with their names retyped with other spaces, cases, accents and invisible characters.
 - That nothing in a cell is dropped.
-- The wording of a refusal, and printing the report. On generated councils, the shares, ties,
-  margins, contests and losers are each looked for under the right branch and method.
+- Reading the options, giving `--max-loss` to every branch, and finding a wrong option before any
+  refusal.
+- Printing the final list. On generated councils, every draw is tried, and the printed places are
+  compared with the plain version's.
+- The wording of a refusal, and printing the report. On generated councils, the shares, changes,
+  protected places, ties, margins, contests and losers are each looked for under the right branch
+  and method.
 
 NOTES.md has the choices that were made where the spec is silent.
