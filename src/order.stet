@@ -76,7 +76,6 @@ proof fn stays_ahead(allocation: Allocation, branches: [Branch], i: Int, j: Int,
   permutation_sum(allocation.council.branches, branches, branch => places_of(allocation, branch))
   prove allocation.council.branches.map(branch => places_of(allocation, branch))
     == standings.certain_places(allocation)
-  permutation_has_same_items(allocation.council.branches, branches)
   prove every k, branch in branches {
     certain[k] >= branch.floor()
       and if certain[k] < branch.ceiling() {

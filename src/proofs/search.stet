@@ -78,7 +78,6 @@ proof fn keeps_unwanted_places(allocation: Allocation, at: Size, other: Allocati
 
   claim not is_better(allocation.shares[at], other.shares[at])
 
-  standings.within_limits(other, at)
   spec (possible, certain) =
     (standings.possible_places(other), standings.certain_places(allocation))
   prove every i in 0..certain.size { i == at or possible[i] <= certain[i] } by {
