@@ -53,11 +53,9 @@ fn find_rate(council: Council) -> Rate {
 
     free.retain(at => {
       branch = branches[at]
-      is_held = (rate.quota(branch) - rate.proportional(branch)).sign() == adjustment.sign()
-      if is_held {
-        places -= if adjustment > 0 { branch.floor() } else { branch.ceiling() }
-      }
-
+      limit = if adjustment > 0 { branch.floor() } else { branch.ceiling() }
+      is_held = (rate.scaled(limit) - rate.proportional(branch)).sign() == adjustment.sign()
+      if is_held { places -= limit }
       not is_held
     })
   }
