@@ -1,7 +1,10 @@
 # Notes
 
 ## Open questions about the spec
-None.
+With `--keep-held`, what if more branches hold their tied place than there are places? Say A, B and C
+are tied for one place, and A and B both hold it. The ticket has both keep it without a draw, but the
+council would then be too large, against rule 1. So for now neither keeps it: A and B draw lots, and
+read `won` or `lost`. C isn't in that draw, because of rule 13, and reads `lost`.
 
 ## Rules that must always hold
 1. Every allocation adds up to the council's size, however its tie is settled.
@@ -22,7 +25,11 @@ None.
 11. No branch that has members loses more than `--max-loss`, except as far as its cap forces,
     whoever wins a tie. Without that option, `held` changes no allocation.
 12. A final list adds up to the council's size, respects every minimum and cap, and differs from the
-    report's allocation only by one tied place for each winner who was named.
+    report's allocation only by one tied place for each winner who was named, and for each branch
+    that kept its place.
+13. With `--keep-held`, a branch that holds its tied place never loses the tie to one that doesn't.
+14. `--keep-held` only decides tied places. A kept place counts as a named winner's does, and nobody
+    outside the tie is affected.
 
 ## Other rules
 - Largest remainder uses one common rate within the limits. README.md has an example.
@@ -35,8 +42,13 @@ None.
 - A blank `held` cell is 0, even if the whole column is blank.
 - A wrong option or file comes first, then the council's other refusals, then protected places that
   don't fit, and last a draw that doesn't settle the tie.
-- A final list needs exactly one winner from the tie for each open place, and none if there's no
-  tie. Winners' names are compared as branches' are.
+- A final list needs exactly one winner from the draw for each place that's still open, and none if
+  no place is. Winners' names are compared as branches' are.
+- A tied branch holds its tied place if its `held` is at least the higher of its two figures. With
+  `--keep-held` it keeps that place and isn't in the draw, as long as there's a place for every such
+  branch. If that leaves no place open, the other tied branches lose without a draw.
+- `--keep-held` is a wrong option without `--final` or a `held` column. It's the one that's named if
+  `--winner` or `--max-loss` lacks the same thing.
 - Under Adams and Huntington-Hill, every first place comes before anyone's second. If there are too
   few to go round, the larger branches get them, and only branches of equal size tie.
 - A tie is reported, with exit 0. The other places are awarded, and the tied ones are shown as open.
