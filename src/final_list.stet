@@ -1,11 +1,12 @@
-// One method's allocation with its tie settled by lot, which the secretary gets as CSV.
+// One method's allocation with its tie settled, which the secretary gets as CSV.
 import ./allocation { Allocation }
 import ./council { Branch, Council, fills }
+import ./draws { Draw, is_in_draw, keeps_place, places_to_draw }
 import ./report
 import ./roster { key_for }
 import ./ties { is_settlement }
 
-type Lot = won | lost
+type Lot = kept | won | lost
 
 // `lots` has none for a branch that wasn't in the tie.
 pub type FinalList { council: Council, places: List<Int>, lots: List<Lot?> }
@@ -47,58 +48,69 @@ pub fn find_winners(branches: [Branch], names: [Text]) -> List<Bool> {
   keys.map(key => named.has(key))
 }
 
-pub type DrawRefusal = no_tie | unsettled(Allocation)
+pub type DrawRefusal = no_tie | unsettled(Council, Draw)
 
 pub fn DrawRefusal.reason(self) -> Text {
   match self {
     :no_tie => "there is no tie to settle"
-    :unsettled(allocation) => report.tie_text(allocation)
-      + ", so name {allocation.open_places.with_commas()} of them with --winner"
+    :unsettled(council, draw) => report.tie_text(council, draw.is_entered, draw.open_places)
+      + ", so name {draw.open_places.with_commas()} of them with --winner"
   }
 }
 
-pub fn FinalList.new(allocation: Allocation, is_winner: [Bool]) -> FinalList {
+pub fn FinalList.new(
+  allocation: Allocation,
+  is_winner: [Bool],
+  keep_held: Bool = false,
+) -> FinalList {
   require is_winner.size == allocation.shares.size
 
-  // **A draw is accepted just if it has a winner from the tie for each open place.**
+  // **A draw is accepted just if it has a winner from those in it for each place that's still
+  // open.**
   claim succeeds
-    == (is_winner.count(has_won => has_won) == allocation.open_places
-      and every at, share in allocation.shares {
-        if is_winner[at] { share.is_tied }
+    == (is_winner.count(has_won => has_won) == places_to_draw(allocation, keep_held)
+      and every at, has_won in is_winner {
+        if has_won { is_in_draw(allocation, keep_held, at) }
       })
 
   claim if fails refusal {
-    (refusal is :no_tie) == not allocation.shares.any(share => share.is_tied)
+    (refusal is :no_tie) == (places_to_draw(allocation, keep_held) == 0)
   }
 
-  // **Each winner gets its tied place, and nothing else changes.**
+  // **Each winner and each keeper gets its tied place, and nothing else changes.**
   claim if succeeds {
     result.council == allocation.council
       and is_settlement(allocation, result.places)
       and every at, share in allocation.shares {
-        result.places[at] == (if is_winner[at] { share.places + 1 } else { share.places })
+        has_place = is_winner[at] or keeps_place(allocation, keep_held, at)
+        result.places[at] == (if has_place { share.places + 1 } else { share.places })
+          and (result.lots[at] is some(:kept)) == keeps_place(allocation, keep_held, at)
           and (result.lots[at] is some(:won)) == is_winner[at]
-          and (result.lots[at] is some(:lost)) == (share.is_tied and not is_winner[at])
+          and (result.lots[at] is some(:lost)) == (share.is_tied and not has_place)
       }
   }
 
   shares = allocation.shares
-  var is_settled = is_winner.count(has_won => has_won) == allocation.open_places
-  for at, share in shares {
-    if is_winner[at] and not share.is_tied { is_settled = false }
+  draw = Draw(allocation, keep_held)
+  var is_settled = is_winner.count(has_won => has_won) == draw.open_places
+  for at, has_won in is_winner {
+    if has_won and not draw.is_entered[at] { is_settled = false }
   }
 
   if not is_settled {
-    fail if allocation.open_places == 0 { DrawRefusal.no_tie } else { :unsettled(allocation) }
+    if draw.open_places == 0 { fail DrawRefusal.no_tie }
+    fail DrawRefusal.unsettled(allocation.council, draw)
   }
 
-  places = List.filled_by(shares.size, at => shares[at].places + Int(is_winner[at]))
-  lots = List.filled_by(shares.size, at => lot_for(shares[at].is_tied, is_winner[at]))
+  places =
+    List.filled_by(shares.size, at => shares[at].places + Int(draw.keeps[at] or is_winner[at]))
+  lots =
+    List.filled_by(shares.size, at => lot_for(shares[at].is_tied, draw.keeps[at], is_winner[at]))
   FinalList { council: allocation.council, places, lots }
 }
 
-fn lot_for(is_tied: Bool, has_won: Bool) -> Lot? {
-  if not is_tied { none } else if has_won { :won } else { :lost }
+fn lot_for(is_tied: Bool, has_kept: Bool, has_won: Bool) -> Lot? {
+  if not is_tied { none } else if has_kept { :kept } else if has_won { :won } else { :lost }
 }
 
 pub fn FinalList.csv(self) -> Text {

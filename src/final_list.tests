@@ -46,3 +46,45 @@ test "the draws that are accepted give just the plain version's outcomes" (
 
   expect lists.sorted() == model.possible_outcomes(method, council.size, council.branches).sorted()
 }
+
+// Tries every draw, and compares the printed places and lots with the plain version's.
+fn check_keeping_held(council: Council, method: Method) {
+  outcomes = model.possible_outcomes(method, council.size, council.branches)
+  allowed = model.keeping_held(outcomes, council.branches)
+  allocation = Allocation.of(council, method)
+  var lists = List<List<Int>>()
+  for draw in 0..(1 << council.branches.size) {
+    is_winner = List.filled_by(council.branches.size, at => ((draw >> at) & 1) == 1)
+    list = FinalList(allocation, is_winner, keep_held: true) catch DrawRefusal(_) { continue }
+    rows = csv.rows(list.csv(), ',')
+    places = rows[1..].map(row => row[3].to_int() else panic("places are numbers"))
+    for at, row in rows[1..] {
+      has_won = outcomes.any(outcome => outcome[at] < places[at])
+      has_lost = outcomes.any(outcome => outcome[at] > places[at])
+      was_drawn = allowed.any(outcome => outcome[at] != places[at])
+      expect (row[5] == "kept") == (has_won and not was_drawn)
+      expect (row[5] == "won") == (has_won and was_drawn)
+      expect (row[5] == "won") == is_winner[at]
+      expect (row[5] == "lost") == has_lost
+    }
+
+    lists.push(places)
+  }
+
+  expect lists.sorted() == allowed.sorted()
+}
+
+test "keeping held places gives just the outcomes in which holders come first" (
+  small: SmallCouncil,
+  method: Method,
+) {
+  check_keeping_held(small.build(), method)
+}
+
+// Generated councils seldom have a wide tie. Here four branches are at 1 or 2.
+test "holders come first, whether there are fewer than the open places, as many or more" {
+  held = [each(0, 3), each(1, 2), each(1, 2), each(0, 2)]
+  var branches = samples.unlimited([10, 10, 10, 10])
+  for at, edit branch in branches { branch.held = held[at] }
+  check_keeping_held(Council(each(5..=7), branches), each(Method.all))
+}

@@ -72,6 +72,18 @@ pub fn possible_outcomes(method: Method, size: Int, typed: [Branch]) -> List<Lis
   outcomes
 }
 
+// The outcomes in which no branch that holds its tied place loses the tie to one that doesn't.
+pub fn keeping_held(outcomes: [List<Int>], branches: [Branch]) -> List<List<Int>> {
+  ranges = List.filled_by(branches.size, at => range_in(outcomes, [at]))
+  tied = List.filled_by(branches.size, at => at).filter(at => ranges[at].least < ranges[at].most)
+  holders = tied.filter(at => (branches[at].held else 0) >= ranges[at].most)
+  others = tied.filter(at => not holders.has(at))
+  outcomes.filter(outcome => {
+    holders.all(at => outcome[at] == ranges[at].most)
+      or others.all(at => outcome[at] == ranges[at].least)
+  })
+}
+
 pub fn protected(branch: Branch) -> Int {
   max_loss = branch.max_loss else return 0
   places = (branch.held else 0) - max_loss

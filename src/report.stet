@@ -72,20 +72,22 @@ fn ties_section(allocations: [Allocation]) -> Text {
   var lines = List<Text>()
   for allocation in allocations {
     if allocation.open_places == 0 { continue }
-    lines.push("{allocation.method.title}: {tie_text(allocation)}.")
+    is_tied = allocation.shares.map(share => share.is_tied)
+    tie = tie_text(allocation.council, is_tied, allocation.open_places)
+    lines.push("{allocation.method.title}: {tie}.")
   }
 
   section("Exact ties, which the association has to settle", lines, "There are none.")
 }
 
-// The allocation has to have a tie.
-pub fn tie_text(allocation: Allocation) -> Text {
+// Some of the council's branches have to be tied.
+pub fn tie_text(council: Council, is_tied: [Bool], open_places: Count) -> Text {
   var names = List<Text>()
-  for at, share in allocation.shares {
-    if share.is_tied { names.push(allocation.council.branches[at].name) }
+  for at, branch in council.branches {
+    if is_tied[at] { names.push(branch.name) }
   }
 
-  "{list_text(names)} are tied for {allocation.open_places.with_noun("place")}"
+  "{list_text(names)} are tied for {open_places.with_noun("place")}"
 }
 
 // `all_margins` has a list for each method.
