@@ -1,4 +1,4 @@
-// apportion --size N [--max-loss N] [--final METHOD [--winner NAME]...] [FILE]
+// apportion --size N [--max-loss N] [--final METHOD [--keep-held] [--winner NAME]...] [FILE]
 //
 // Reads the branches from a CSV file, or from standard input, and prints the report or a final
 // list.
@@ -38,26 +38,34 @@ data Options {
   size: CouncilSize,    // the number of places in the council
   max_loss: Count?,     // the most of its held places that a branch may lose
   final: MethodName?,   // print only this method's allocation, as CSV
+  keep_held: Bool,      // let a branch keep a tied place that it holds, without a draw
   winners: List<Text>,  // a branch that won a tied place by lot
   file: cli.File?,
-} where winners.is_empty() or final is not none, "--winner needs --final"
+}
+  where not keep_held or final is not none, "--keep-held needs --final",
+    winners.is_empty() or final is not none, "--winner needs --final"
 
 Options is cli.Cli {
   size as "--size N",
   max_loss as "--max-loss N",
   final as "--final METHOD",
+  keep_held as "--keep-held",
   winners as "--winner NAME",
   file as "FILE"
 }
 
 type NotUtf8 {}
-type NoHeldColumn {}
+type NoHeldColumn { option: Text }
 
 fn output_for(options: Options) -> Text {
   bytes = io.reader_or_stdin(options.file?.path()).read_all()
   var branches = roster.read(bytes.utf8() else fail NotUtf8 {})
   for edit branch in branches {
-    if options.max_loss is not none and branch.held is none { fail NoHeldColumn {} }
+    if branch.held is none {
+      if options.keep_held { fail NoHeldColumn { option: "--keep-held" } }
+      if options.max_loss is not none { fail NoHeldColumn { option: "--max-loss" } }
+    }
+
     branch.max_loss = options.max_loss
   }
 
@@ -68,7 +76,7 @@ fn output_for(options: Options) -> Text {
   is_winner = final_list.find_winners(branches, options.winners)
   council = Council(options.size, branches)
   method = options.final?.method else return report.write(council)
-  FinalList(Allocation.of(council, method), is_winner).csv()
+  FinalList(Allocation.of(council, method), is_winner, options.keep_held).csv()
 }
 
 // Prints the message on standard error, with any control characters escaped, and returns the code.
@@ -85,7 +93,7 @@ fn main() -> u8 {
       io.Error(error) => stop(2, "{error}")
       NotUtf8(_) => stop(2, "the input isn't UTF-8, so save it as \"CSV UTF-8\"")
       RosterError(error) => stop(2, error.reason())
-      NoHeldColumn(_) => stop(2, "--max-loss needs a column named held")
+      NoHeldColumn(missing) => stop(2, "{missing.option} needs a column named held")
       WrongWinner(wrong) => stop(2, wrong.reason())
       WrongAnswer(wrong) => stop(4, "bug: the {wrong.method.title} allocation failed its check")
     }

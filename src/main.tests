@@ -369,3 +369,115 @@ test "an unknown method is a wrong option, even if the council is refused" with 
     }
   })
 }
+
+const one_holder = "branch,members,held\nC,20,\nA,50,3\nB,20,2\n"
+
+test "a branch keeps the only tied place if it holds it, and there's no draw" with scenarios {
+  with_tool(() => {
+    expect run_command("--size 6 --final adams --keep-held", input: one_holder) == printed("""
+      branch,members,held,places,change,lot
+      A,50,3,3,0,
+      B,20,2,2,0,kept
+      C,20,0,1,1,lost
+
+      """)
+    expect run_command(
+      "--size 6 --final adams --keep-held --winner {each("B", "C")}",
+      input: one_holder,
+    ) == refusal(1, "refused: there is no tie to settle")
+    expect run_command("--size 6 --final adams", input: one_holder)
+      == refusal(1, "refused: B and C are tied for 1 place, so name 1 of them with --winner")
+  })
+}
+
+test "the places that aren't kept are drawn among the other tied branches" with scenarios {
+  input = "branch,members,held\nWest,100,1\nCity,300,6\nSouth,100,3\nNorth East,100,0\n"
+  with_tool(() => {
+    expect run_command("{draw} --keep-held --winner West", input: input) == printed("""
+      branch,members,held,places,change,lot
+      City,300,6,5,-1,
+      North East,100,0,1,1,lost
+      South,100,3,2,-1,kept
+      West,100,1,2,1,won
+
+      """)
+    for winners in ["", "--winner South", "--winner South --winner West", "--winner City"] {
+      expect run_command("{draw} --keep-held {winners}", input: input) == refusal(
+        1,
+        "refused: North East and West are tied for 1 place, so name 1 of them with --winner",
+      )
+    }
+  })
+}
+
+test "holders draw among themselves if there are more of them than places" with scenarios {
+  input = "branch,members,held\nA,20,2\nB,20,5\nC,20,1\n"
+  options = "--size 4 --final dhondt --keep-held"
+  with_tool(() => {
+    expect run_command("{options} --winner A", input: input) == printed("""
+      branch,members,held,places,change,lot
+      A,20,2,2,0,won
+      B,20,5,1,-4,lost
+      C,20,1,1,0,lost
+
+      """)
+    for winners in ["", "--winner C", "--winner A --winner B"] {
+      expect run_command("{options} {winners}", input: input)
+        == refusal(1, "refused: A and B are tied for 1 place, so name 1 of them with --winner")
+    }
+  })
+}
+
+test "a tied place is kept under the limit on losses too" with scenarios {
+  input = "branch,members,minimum,cap,held\n"
+    + "Moor,10,,,3\nHarbour,60,,,1\nCapital,200,,4,6\nUplands,30,,,1\n"
+  with_tool(() => {
+    expect run_command("--size 8 --max-loss 1 --keep-held --final dhondt", input: input)
+      == printed("""
+        branch,members,held,places,change,lot
+        Capital,200,6,4,-2,
+        Harbour,60,1,1,0,lost
+        Uplands,30,1,1,0,kept
+        Moor,10,3,2,-1,
+
+        """)
+  })
+}
+
+test "--keep-held changes nothing if there's no tie, or nobody holds a tied place" with scenarios {
+  no_holder = "branch,members,held\nWest,100,1\nCity,300,6\nSouth,100,1\nNorth East,100,\n"
+  with_tool(() => {
+    expect run_command("--size 6 --final dhondt --keep-held", input: one_holder) == printed("""
+      branch,members,held,places,change,lot
+      A,50,3,4,1,
+      B,20,2,1,-1,
+      C,20,0,1,1,
+
+      """)
+    for winners in ["", "--winner West", "--winner West --winner South"] {
+      expect run_command("{draw} --keep-held {winners}", input: no_holder)
+        == run_command("{draw} {winners}", input: no_holder)
+    }
+  })
+}
+
+test "--keep-held needs --final and a held column, even if the council is refused" with scenarios {
+  no_column = refusal(2, "--keep-held needs a column named held")
+  with_tool(() => {
+    input = "branch,members\nA,50\nB,20\nC,20\n"
+    expect run_command("--size 6 --final adams --keep-held", input: input) == no_column
+    for other in ["", "--max-loss 1", "--winner A"] {
+      refused = "branch,members,minimum\nA,5,2"
+      expect run_command("--size 1 --final adams --keep-held {other}", input: refused) == no_column
+      expect run_command("--size 1 --keep-held {other}", input: overprotected)
+        == refusal(2, "--keep-held needs --final (see --help)")
+    }
+  })
+}
+
+test "--keep-held takes no value" with scenarios {
+  with_tool(() => {
+    wrong = run_command("--size 6 --final adams --keep-held=true", input: one_holder)
+    expect wrong.exit_code == 2 and wrong.stdout == "" and wrong.stderr.contains("--keep-held")
+  })
+}

@@ -34,3 +34,4 @@ expect_text err 'the output is incomplete'
 expect_exit 0 "$PROGRAM" --help
 expect_text out usage
 expect_text out 'minimum, cap and held'
+expect_text out --keep-held
