@@ -8,6 +8,12 @@ pub type Draw {
   pub readonly is_entered: List<Bool>,  // draws lots
   pub readonly open_places: Count,      // what the lots are drawn for
 }
+  // **A draw is a real contest,** so lots are only asked for if they can settle something.
+  claim if @open_places > 0 {
+    @open_places < @is_entered.count(is_entered => is_entered)
+  } else {
+    every is_entered in @is_entered { not is_entered }
+  }
 
 // Whether the branch is tied, and has at least the higher of its two figures in the sitting
 // council.
@@ -49,6 +55,7 @@ pub spec fn is_in_draw(allocation: Allocation, keep_held: Bool, at: Int) -> Bool
 
 pub fn Draw.new(allocation: Allocation, keep_held: Bool) -> Draw {
   claim result.open_places == places_to_draw(allocation, keep_held)
+  claim result.keeps.count(keeps => keeps) + result.open_places == allocation.open_places
   claim result.keeps.size == result.is_entered.size == allocation.shares.size
   claim every at in 0..allocation.shares.size {
     result.keeps[at] == keeps_place(allocation, keep_held, at)

@@ -1,7 +1,7 @@
 // One method's allocation with its tie settled, which the secretary gets as CSV.
 import ./allocation { Allocation }
 import ./council { Branch, Council, fills }
-import ./draws { Draw, is_in_draw, keeps_place, places_to_draw }
+import ./draws { Draw, holds_tied_place, is_in_draw, keeps_place, places_to_draw }
 import ./report
 import ./roster { key_for }
 import ./ties { is_settlement }
@@ -77,6 +77,29 @@ pub fn FinalList.new(
     (refusal is :no_tie) == (places_to_draw(allocation, keep_held) == 0)
   }
 
+  // A refusal has just the branches and the places that are still in the draw.
+  claim if fails refusal and refusal is :unsettled(council, asked) {
+    council == allocation.council
+      and asked.open_places == places_to_draw(allocation, keep_held)
+      and asked.is_entered.size == is_winner.size
+      and every at, is_entered in asked.is_entered {
+        is_entered == is_in_draw(allocation, keep_held, at)
+      }
+  }
+
+  // **A branch that holds its tied place never loses the tie to one that doesn't.**
+  claim if succeeds and keep_held {
+    every i, loser in allocation.shares {
+      every j, winner in allocation.shares {
+        if holds_tied_place(allocation, i)
+            and result.places[i] == loser.places
+            and result.places[j] > winner.places {
+          holds_tied_place(allocation, j)
+        }
+      }
+    }
+  }
+
   // **Each winner and each keeper gets its tied place, and nothing else changes.**
   claim if succeeds {
     result.council == allocation.council
@@ -103,7 +126,7 @@ pub fn FinalList.new(
   }
 
   places =
-    List.filled_by(shares.size, at => shares[at].places + Int(draw.keeps[at] or is_winner[at]))
+    List.filled_by(shares.size, at => shares[at].places + Int(draw.keeps[at]) + Int(is_winner[at]))
   lots =
     List.filled_by(shares.size, at => lot_for(shares[at].is_tied, draw.keeps[at], is_winner[at]))
   FinalList { council: allocation.council, places, lots }
