@@ -34,3 +34,13 @@ winners=$(awk 'BEGIN { for (i = 2; i <= 5001; i++) printf "--winner b%d\n", i }'
 grep -qx 'B1,50,1002,1001,-1,' out
 [ "$(grep -c ',50,2,2,0,won$' out)" = 5000 ]
 [ "$(grep -c ',50,2,1,-1,lost$' out)" = 15000 ]
+
+# Of 20,000 branches at 1 or 2, every fourth holds its tied place, which leaves one to draw.
+awk 'BEGIN {
+  print "branch,members,held"
+  for (i = 1; i <= 20000; i++) printf "B%d,50,%d\n", i, i % 4 == 0 ? 2 : 1
+}' > holders.csv
+"$PROGRAM" --size 25001 --final dhondt --keep-held --winner B1 holders.csv > out
+grep -qx 'B1,50,1,2,1,won' out
+[ "$(grep -c ',50,2,2,0,kept$' out)" = 5000 ]
+[ "$(grep -c ',50,1,1,0,lost$' out)" = 14999 ]
