@@ -83,6 +83,21 @@ you've drawn lots and named one tied branch with `--winner` for each open place:
     B,20,2,1,-1,lost
     C,20,0,2,2,won
 
+With `--keep-held`, a tied place stays where it is. A tied branch holds its tied place if its `held`
+is at least the higher of its two figures, so at `1 or 2` it needs 2 or more. It then keeps the
+place without a draw:
+
+    tmp/main --size 6 --final adams --keep-held branches.csv
+
+    branch,members,held,places,change,lot
+    A,50,3,3,0,
+    B,20,2,2,0,kept
+    C,20,0,1,1,lost
+
+Any places still open are drawn among the other tied branches, and entered with `--winner`. **If
+more branches hold their tied place than there are places, none keeps it.** They draw among
+themselves, and the other tied branches lose. The option needs `--final` and a `held` column.
+
 Names are printed as typed, so a spreadsheet may take one that starts with `=` for a formula.
 
 ## How sure you can be
@@ -122,11 +137,15 @@ about it, so **its answer is checked on every call**, and there's no report if t
   are its figures and the branch that it names. Protected places are only given as the reason if no
   other applies.
 - A final list adds up to the council's size, within every minimum, cap and limit on losses. It
-  differs from the allocation only by one place for each winner, and just the tied branches are
-  marked as having won or lost.
-- A draw is accepted just if its winners are all in the tie, and as many as its open places. The
-  winners are just the branches whose names match one that was given. Which names match, and that a
-  name is refused just if it's unknown or repeated, are only tested.
+  differs from the allocation only by one tied place for each branch that won or kept one, and just
+  the tied branches are marked as having kept, won or lost.
+- With `--keep-held`, a branch that holds its tied place never loses the tie to one that doesn't.
+  Just those branches keep a place, if there's one for each of them. Otherwise, or without the
+  option, none does.
+- A draw is accepted just if its winners are all in it, and as many as the places still open. Lots
+  are only asked for among the branches still in the draw, for those places, and there are then more
+  branches than places. The winners are just the branches whose names match one that was given.
+  Which names match, and that a name is refused just if it's unknown or repeated, are only tested.
 - Comparing an allocation with the larger council's lists just the branches whose own shares are
   worse, once each, with their true figures. It may also list some `together`, and then one of their
   figures falls. If nobody is listed, then however today's tie is settled, the larger council's can
@@ -150,10 +169,10 @@ They're about runs that finish, and don't rule out a crash.
 - Reading the file, including generated files with their columns in any order, with blank columns,
   and with their names retyped with other spaces, cases, accents and invisible characters.
 - That nothing in a cell is dropped.
-- Reading the options, giving `--max-loss` to every branch, and finding a wrong option before any
-  refusal.
+- Reading the options, giving `--max-loss` to every branch and `--keep-held` to the final list, and
+  finding a wrong option before any refusal.
 - Printing the final list. On generated councils, every draw is tried, and the printed places are
-  compared with the plain version's.
+  compared with the plain version's. With `--keep-held`, so is the `lot` column.
 - The wording of a refusal, and printing the report. On generated councils, the shares, changes,
   protected places, ties, margins, contests and losers are each looked for under the right branch
   and method.
