@@ -109,10 +109,10 @@ about it, so **its answer is checked on every call**, and there's no report if t
   more branches in it than places.
 - No branch is below its minimum or above its cap, whoever wins the tie.
 - No branch that has members loses more than `--max-loss`, except as far as its cap forces, whoever
-  wins the tie. The limit raises no minimum further than that takes.
-- A place above a branch's minimum and protected places is only won outright by a strictly better
-  claim than that of every branch with room for another. Tied branches have exactly equal claims,
-  which beat those of the other branches with room.
+  wins the tie. No more places are protected than that needs.
+- Beyond its minimum and protected places, a branch only wins a place outright if the method ranks
+  it strictly ahead of every branch with room for another. Tied branches rank exactly level, and
+  ahead of the other branches with room.
 - Each branch gets the same places, and is tied or not, in whatever order the branches are listed.
   So only one answer can pass the check.
 - Of two branches with the same minimum, cap and protection, the larger never does worse, and equal
@@ -127,6 +127,18 @@ about it, so **its answer is checked on every call**, and there's no report if t
 - A margin above 1 has a `*` just if one member less leaves the branch tied for that place. A margin
   of 1 has none.
 
+**Proved of a final list:**
+- It adds up to the council's size, within every minimum, cap and limit on losses.
+- It differs from the allocation only by one tied place for each branch that won or kept one. Just
+  the tied branches are marked `kept`, `won` or `lost`.
+- With `--keep-held`, a branch that holds its tied place never loses the tie to one that doesn't.
+  If there's a place for every such branch, they all keep theirs, and if not, none does. No other
+  branch keeps a place, and none does without the option.
+- Lots are only asked for among the branches still in the draw, and for the places still open. There
+  are then more branches than places.
+- The winners that you name are accepted just if they're all in the draw, with one for each open
+  place. A branch wins just if its name matches one that you gave.
+
 **Also proved:**
 - The closest contests are the smallest margins, closest first, and none is repeated. Each wins or
   loses its branch a place, and lists just the branches whose shares change, with their true
@@ -136,27 +148,18 @@ about it, so **its answer is checked on every call**, and there's no report if t
   this, a branch with no members can hold only its minimum. The reason that's picked is true, and so
   are its figures and the branch that it names. Protected places are only given as the reason if no
   other applies.
-- A final list adds up to the council's size, within every minimum, cap and limit on losses. It
-  differs from the allocation only by one tied place for each branch that won or kept one, and just
-  the tied branches are marked as having kept, won or lost.
-- With `--keep-held`, a branch that holds its tied place never loses the tie to one that doesn't.
-  Just those branches keep a place, if there's one for each of them. Otherwise, or without the
-  option, none does.
-- A draw is accepted just if its winners are all in it, and as many as the places still open. Lots
-  are only asked for among the branches still in the draw, for those places, and there are then more
-  branches than places. The winners are just the branches whose names match one that was given.
-  Which names match, and that a name is refused just if it's unknown or repeated, are only tested.
-- Comparing an allocation with the larger council's lists just the branches whose own shares are
-  worse, once each, with their true figures. It may also list some `together`, and then one of their
-  figures falls. If nobody is listed, then however today's tie is settled, the larger council's can
-  be settled so that everyone keeps their places.
+- The branches listed singly as losing out in a larger council are just those whose lower or higher
+  figure falls, once each, with their true figures. If some are listed `together`, one of their
+  joint figures falls. If nobody is listed, then however today's tie is settled, the larger
+  council's can be settled so that everyone keeps their places.
 - Branches that are listed `together`, there or in a contest, are just those that stay tied for the
   same place. No way of settling the tie takes them outside the figures given.
-- No branch that's read from a file has a totals row's name, or the same name as another. Which
-  names count as those, and that a good file is accepted, are only tested.
+- No branch that's read from a file has a name that matches a totals row's, or another branch's.
 
 Apart from that last one, the proofs start from the list of branches and stop at the figures.
-They're about runs that finish, and don't rule out a crash.
+They're about runs that finish, and don't rule out a crash. **They don't say which names match,** in
+the file or after `--winner`, so they don't rule out a branch being counted twice. For example,
+İzmir and İZMİR pass as two branches (see REVIEWS.md).
 
 **Checked on every call:** the quotas that largest remainder rounds add up to the council's size.
 
@@ -166,8 +169,10 @@ They're about runs that finish, and don't rule out a crash.
   and each `never`, and about the branches in another order.
 - That the `together` figures are as narrow as they can be, and that they're given whenever they
   change in a contest, or their lower figure falls in a larger council.
-- Reading the file, including generated files with their columns in any order, with blank columns,
-  and with their names retyped with other spaces, cases, accents and invisible characters.
+- That a good file is accepted and read correctly, including generated files with their columns in
+  any order and with blank columns.
+- Which names match, on names retyped with other spaces, cases, accents and invisible characters,
+  and that a `--winner` is a wrong option just if it's unknown or repeated.
 - That nothing in a cell is dropped.
 - Reading the options, giving `--max-loss` to every branch and `--keep-held` to the final list, and
   finding a wrong option before any refusal.
