@@ -63,3 +63,46 @@ These aren't counted as bugs, but each gives exit 0 with no warning, and could h
 - **Under largest remainder, the contests can leave out a close call,** as NOTES.md says and
   the owner accepted. With 50, 5 and 9 members and 3 places, the 5 falling by 3 moves a place from
   the 9 to the 50. It isn't listed, though changes of 5 and 6 are.
+
+## 2027-01-06, at 41436b4
+No new bug. This review looked where the one above didn't. The code is the same, so that review's
+three bugs are still there.
+
+**Tried on the built program:**
+- The `together` figures, on 1,500 councils of 3 to 10 branches with many ties, limits and
+  `--max-loss`, against a separately written model that tries every draw. The shares agreed, and so
+  did the moves in 21,951 contests (5,458 with `together`) and the losers in a larger council (309
+  with `together`).
+- 2,000 files from another CSV writer, with each separator, names full of separators and quotes,
+  shuffled and blank columns, blank rows, CR LF and a byte-order mark. The names, members and held
+  places all came back unchanged in the final list.
+- 4,727 pairs of a letter and its other case or decomposed form, as a branch and its `--winner`.
+  Only ı and I failed to match, which is bug 1 above. 17 odd names, copied from the refusal of a
+  draw into `--winner`, were all accepted.
+- Nine reports on 1,000 branches, with very uneven sizes, or minimums, caps or protection that bind
+  nearly everyone (2 to 8 s each), and a final list of 300,000 (60 s).
+- An empty environment, a stray fractions.py, wrong Python variables, a link to the program, and
+  the file replaced during a run. None made a difference. With main.foreign missing, or Python
+  killed during a run, it prints no report and says why. The exits are 2 and 101, and README.md
+  doesn't list 101.
+
+### For the owner to decide
+These aren't counted as bugs. The first three give exit 0 with no warning.
+- **A repeat in capitals is counted twice if the capitals drop an accent,** as Greek ones normally
+  do. With `A,100`, `Αθήνα,60` and `ΑΘΗΝΑ,60`, D'Hondt gives A 2 of 4 places, and not 3. Accents
+  count in a name, but a Greek reader would say that these two differ only in case.
+- **If an option is given twice, the last one wins.** `--size 3 --size 6` fills 6 places, and
+  `--final dhondt --final adams` uses Adams. A final list doesn't state its size or its method.
+- **`--max-loss` protects nobody if the `held` column is all blank,** since NOTES.md reads blanks as
+  0. So a column that was never filled in gets a final list, though a missing column is refused.
+- **Three files that look right are refused,** with exit 2, for something that's hard to see:
+  - A no-break space after a heading gets `the column "members " isn't branch, members, minimum,
+    cap or held`. A plain space there is ignored, and so is a no-break space after a number.
+  - A name with a direction mark, as in `חיפה` followed by U+200F, gets `the branch's name has a
+    control character in it`. Pasted Hebrew and Arabic can have those marks. A name that's wrapped
+    onto two lines in its cell gets the same. Neither README.md nor NOTES.md gives this rule.
+  - A line with just a space on it, even the last, gets `a row has a different number of cells than
+    the header`. NOTES.md says both that a row of blanks is skipped, and that every row needs all
+    its cells.
+- **A name with a comma or "and" in it makes a tie hard to read.** Two tied branches can be given
+  as `Leeds, North and Tyne and Wear are tied for 1 place`.
