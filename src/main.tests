@@ -481,3 +481,39 @@ test "--keep-held takes no value" with scenarios {
     expect wrong.exit_code == 2 and wrong.stdout == "" and wrong.stderr.contains("--keep-held")
   })
 }
+
+const by_dhondt = "--size 4 --final dhondt"
+
+test "a repeat in Turkish capitals is refused" with scenarios {
+  with_tool(() => {
+    expect run_command(by_dhondt, input: "branch,members\nAnkara,100\nİzmir,60\nİZMİR,60\n")
+      == refusal(2, "line 4: İZMİR is listed twice")
+    expect run_command(by_dhondt, input: "branch,members\nAydın,60\nAYDIN,60\n")
+      == refusal(2, "line 3: AYDIN is listed twice")
+  })
+}
+
+test "a winner is found in Turkish capitals" with scenarios {
+  input = "branch,members,held\nBursa,5,0\nAydın,5,1\nAnkara,5,1\n"
+  options = "--size 1 --final dhondt --keep-held"
+  with_tool(() => {
+    expect run_command("{options} --winner AYDIN", input: input) == printed("""
+      branch,members,held,places,change,lot
+      Ankara,5,1,0,-1,lost
+      Aydın,5,1,1,0,won
+      Bursa,5,0,0,0,lost
+
+      """)
+    expect run_command("{options} --winner Aydın --winner AYDIN", input: input)
+      == refusal(2, `--winner "AYDIN" is named twice`)
+  })
+}
+
+test "names that differ by an accent are two branches" with scenarios {
+  with_tool(() => {
+    for (larger, smaller) in [("Vik", "Vík"), ("Αθήνα", "ΑΘΗΝΑ")] {
+      expect run_command(by_dhondt, input: "branch,members\n{smaller},60\n{larger},100\n")
+        == printed("branch,members,held,places,change,lot\n{larger},100,,3,,\n{smaller},60,,1,,\n")
+    }
+  })
+}
