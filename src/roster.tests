@@ -166,6 +166,66 @@ test "a file is refused just if a branch is repeated, however and wherever it's 
   expect read(text) == branches
 }
 
+// The name in capitals and in small letters, by the usual rules and by the Turkish ones.
+fn cases_of(name: Str) -> List<Text> {
+  [
+    unicode.upper(name),
+    unicode.lower(name),
+    unicode.upper(name.replace("i", "İ")),
+    unicode.lower(name.replace("I", "ı").replace("İ", "i")),
+  ]
+}
+
+fn check_every_case_repeats(name: Str) {
+  for spelling in [unicode.nfc(name), unicode.nfd(name)] {
+    for recased in cases_of(spelling) {
+      for repeat in [unicode.nfc(recased), unicode.nfd(recased)] {
+        expect reason_for("branch,members\n{name},1\n{repeat},1")
+          == "line 3: {repeat} is listed twice"
+      }
+    }
+  }
+}
+
+test "no letter in Unicode makes a new branch by changing its case" {
+  for code in u32(0)..=0x10ffff {
+    letter = Char.of(code) else continue
+    if unicode.is_upper(letter) or unicode.is_lower(letter) { check_every_case_repeats("{letter}") }
+  }
+}
+
+test "nor does a name with any accents on its letters" (seed: Int) {
+  var rng = random.new(seed), name = ""
+  for _ in 0..3 {
+    name.push_char(one_of("iIİıíÏįịzŞ", edit rng))
+    name.add(a_few_of("\u{301}\u{307}\u{323}\u{328}", edit rng))
+  }
+
+  check_every_case_repeats(name)
+}
+
+test "the four i's are one letter, and every other accent counts" {
+  letters: List<List<Text>> = [
+    ["i", "I", "İ", "ı", "I\u{307}", "i\u{307}", "ı\u{307}", "I\u{200b}\u{307}"],
+    ["í", "Í", "ı\u{301}", "İ\u{301}"],
+    ["ị", "İ\u{323}", "I\u{323}\u{307}"],
+    ["í\u{307}"],  // This dot is on the accent.
+    ["ï"],
+    ["iz"],
+    ["iż", "İZ\u{307}"],
+  ]
+  for i, spellings in letters {
+    for j, others in letters {
+      for first in spellings {
+        for second in others {
+          expect reason_for("branch,members\nV{first}k,1\nV{second}k,1")
+            == if i == j { "line 3: V{second}k is listed twice" } else { "accepted" }
+        }
+      }
+    }
+  }
+}
+
 test "a name that's only spaces and invisible characters is no name" (seed: Int) {
   var rng = random.new(seed)
   expect reason_for("branch,members\n{retyped("", edit rng)},1") == "line 2: the branch has no name"
