@@ -30,6 +30,8 @@ read `won` or `lost`. C isn't in that draw, because of rule 13, and reads `lost`
 13. With `--keep-held`, a branch that holds its tied place never loses the tie to one that doesn't.
 14. `--keep-held` only decides tied places. A kept place counts as a named winner's does, and nobody
     outside the tie is affected.
+15. Two names that differ only in case, Turkish or not, never both get places, and either finds the
+    branch after `--winner`.
 
 ## Other rules
 - Largest remainder uses one common rate within the limits. README.md has an example.
@@ -74,8 +76,9 @@ read `won` or `lost`. C isn't in that draw, because of rule 13, and reads `lost`
   Every row needs as many cells as the header, counting those of blank columns.
 - To compare names, U+00AD, U+200B, U+200C, U+200D, U+2060 and U+FEFF are left out first. Then any
   run of spaces, of whatever kind, counts as one, and spaces at either end, case and the way an
-  accent was typed are ignored. A repeat is refused at its later line, and a name with nothing left
-  is refused as no name. Names are printed and ordered as typed, without the spaces at either end.
+  accent was typed are ignored. i, I, İ and ı are one letter, however the dot was typed, and every
+  other accent counts. A repeat is refused at its later line, and a name with nothing left is
+  refused as no name. Names are printed and ordered as typed, without the spaces at either end.
 - A totals row is known by its name alone, compared in that way, even if the row has too many cells
   or too few. `Total :`, with a space before its colon, is one too. A row with a broken quote is
   refused for that instead. If a file has several mistakes, the first line with one is reported.

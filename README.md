@@ -53,8 +53,9 @@ branch. **A totals row with any other name isn't noticed,** so one named Sum wou
 
 A branch that's listed twice is refused, even if the copies differ in case, in how an accent was
 typed, in the kind or number of spaces between words, or by the invisible characters that NOTES.md
-lists. **Repeats that are spelled differently aren't noticed:** North East and Northeast are two
-branches.
+lists. For Turkish, i, I, İ and ı count as one letter. **Repeats that are spelled differently aren't
+noticed:** North East and Northeast are two branches, and so are Vik and Vík. **Nor are capitals
+that drop an accent,** so Αθήνα and ΑΘΗΝΑ would both get places.
 
 It exits with 0 after a report or a final list, 1 if the council or the draw is refused, 2 for a
 wrong option or file, 3 if output was lost, and 4 if an allocation failed its check, which would be
@@ -158,8 +159,7 @@ about it, so **its answer is checked on every call**, and there's no report if t
 
 Apart from that last one, the proofs start from the list of branches and stop at the figures.
 They're about runs that finish, and don't rule out a crash. **They don't say which names match,** in
-the file or after `--winner`, so they don't rule out a branch being counted twice. For example,
-İzmir and İZMİR pass as two branches (see REVIEWS.md).
+the file or after `--winner`, so they don't rule out a branch being counted twice.
 
 **Checked on every call:** the quotas that largest remainder rounds add up to the council's size.
 
@@ -172,7 +172,8 @@ the file or after `--winner`, so they don't rule out a branch being counted twic
 - That a good file is accepted and read correctly, including generated files with their columns in
   any order and with blank columns.
 - Which names match, on names retyped with other spaces, cases, accents and invisible characters,
-  and that a `--winner` is a wrong option just if it's unknown or repeated.
+  and that a `--winner` is a wrong option just if it's unknown or repeated. Every letter that has a
+  case is tried in its other one, by the usual rules and the Turkish ones.
 - That nothing in a cell is dropped.
 - Reading the options, giving `--max-loss` to every branch and `--keep-held` to the final list, and
   finding a wrong option before any refusal.
