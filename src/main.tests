@@ -517,3 +517,14 @@ test "names that differ by an accent are two branches" with scenarios {
     }
   })
 }
+
+test "a second --final or --max-loss is a wrong option" with scenarios {
+  with_tool(() => {
+    expect run_command("{by_dhondt} --final adams", input: "branch,members\nA,90\nB,10\n")
+      == refusal(2, "--final is given twice (see --help)")
+
+    input = "branch,members,held\nA,90,3\nB,10,3\n"
+    expect run_command("{by_dhondt} --max-loss=0 --max-loss 0", input: input)
+      == refusal(2, "--max-loss is given twice (see --help)")
+  })
+}
