@@ -528,3 +528,39 @@ test "a second --final or --max-loss is a wrong option" with scenarios {
       == refusal(2, "--max-loss is given twice (see --help)")
   })
 }
+
+test "no option's value is dropped, however and wherever it's repeated" (seed: Int) with scenarios {
+  options = [("--size", "6"), ("--max-loss", "1"), ("--final", "adams")]
+  var rng = random.new(seed)
+  with_tool(() => {
+    for (repeated, first) in options {
+      // The council is refused at a size of 1, and "x" is no option's value.
+      for second in [first, "1", "dhondt", "x"] {
+        var words: List<Text> = ["--keep-held", typed_option(repeated, second, edit rng)]
+        for (name, value) in options { words.push(typed_option(name, value, edit rng)) }
+        rng.shuffle(edit words)
+        expect run_command(words.join(" "), input: one_holder)
+          == refusal(2, "{repeated} is given twice (see --help)")
+      }
+    }
+  })
+}
+
+fn typed_option(name: Str, value: Str, edit rng: random.Rng) -> Text {
+  if rng.below(2) == 0 { "{name} {value}" } else { "{name}={value}" }
+}
+
+test "a second file isn't dropped either" with scenarios {
+  with_tool(() => {
+    expect run_command("--size 3 one.csv one.csv")
+      == refusal(2, "too many arguments for [FILE]: expected at most 1 (see --help)")
+  })
+}
+
+test "--keep-held may be repeated, since it has no value to drop" with scenarios {
+  with_tool(() => {
+    once = run_command("--size 6 --final adams --keep-held", input: one_holder)
+    expect once.exit_code == 0
+    expect run_command("--keep-held --size 6 --final adams --keep-held", input: one_holder) == once
+  })
+}
