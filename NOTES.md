@@ -32,6 +32,7 @@ read `won` or `lost`. C isn't in that draw, because of rule 13, and reads `lost`
     outside the tie is affected.
 15. Two names that differ only in case, Turkish or not, never both get places, and either finds the
     branch after `--winner`.
+16. No option's value is silently dropped.
 
 ## Other rules
 - Largest remainder uses one common rate within the limits. README.md has an example.
@@ -44,6 +45,8 @@ read `won` or `lost`. C isn't in that draw, because of rule 13, and reads `lost`
 - A blank `held` cell is 0, even if the whole column is blank.
 - A wrong option or file comes first, then the council's other refusals, then protected places that
   don't fit, and last a draw that doesn't settle the tie.
+- Giving `--size`, `--max-loss` or `--final` more than once is a wrong option, even with the same
+  value. `--keep-held` may be repeated.
 - A final list needs exactly one winner from the draw for each place that's still open, and none if
   no place is. Winners' names are compared as branches' are.
 - A tied branch holds its tied place if its `held` is at least the higher of its two figures. With

@@ -175,8 +175,8 @@ the file or after `--winner`, so they don't rule out a branch being counted twic
   and that a `--winner` is a wrong option just if it's unknown or repeated. Every letter that has a
   case is tried in its other one, by the usual rules and the Turkish ones.
 - That nothing in a cell is dropped.
-- Reading the options, giving `--max-loss` to every branch and `--keep-held` to the final list, and
-  finding a wrong option before any refusal.
+- Reading the options, refusing a repeated one, giving `--max-loss` to every branch and
+  `--keep-held` to the final list, and finding a wrong option before any refusal.
 - Printing the final list. On generated councils, every draw is tried, and the printed places are
   compared with the plain version's. With `--keep-held`, so is the `lot` column.
 - The wording of a refusal, and printing the report. On generated councils, the shares, changes,

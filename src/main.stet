@@ -35,14 +35,14 @@ MethodName is FromText {
 // Without FILE, standard input is read. METHOD is largest-remainder, dhondt, sainte-lague,
 // huntington-hill or adams.
 data Options {
-  size: CouncilSize,    // the number of places in the council
-  max_loss: Count?,     // the most of its held places that a branch may lose
-  final: MethodName?,   // print only this method's allocation, as CSV
-  keep_held: Bool,      // let a branch keep a tied place that it holds, without a draw
-  winners: List<Text>,  // a branch that won a tied place by lot
+  size: CouncilSize,      // the number of places in the council
+  max_loss: Count?,       // the most of its held places that a branch may lose
+  final: MethodName?,     // print only this method's allocation, as CSV
+  keep_held: List<Bool>,  // let a branch keep a tied place that it holds, without a draw
+  winners: List<Text>,    // a branch that won a tied place by lot
   file: cli.File?,
 }
-  where not keep_held or final is not none, "--keep-held needs --final",
+  where keep_held.is_empty() or final is not none, "--keep-held needs --final",
     winners.is_empty() or final is not none, "--winner needs --final"
 
 Options is cli.Cli {
@@ -57,12 +57,20 @@ Options is cli.Cli {
 type NotUtf8 {}
 type NoHeldColumn { option: Text }
 
+// Only a List may be repeated, which is why `keep_held` is one.
+fn read_options() -> Options {
+  cli.read<Options>("apportion", reject_repeats: true) catch e {
+    fail if e.reason is :repeated { cli.invalid("apportion", "{e.name} is given twice") } else { e }
+  }
+}
+
 fn output_for(options: Options) -> Text {
+  keep_held = not options.keep_held.is_empty()
   bytes = io.reader_or_stdin(options.file?.path()).read_all()
   var branches = roster.read(bytes.utf8() else fail NotUtf8 {})
   for edit branch in branches {
     if branch.held is none {
-      if options.keep_held { fail NoHeldColumn { option: "--keep-held" } }
+      if keep_held { fail NoHeldColumn { option: "--keep-held" } }
       if options.max_loss is not none { fail NoHeldColumn { option: "--max-loss" } }
     }
 
@@ -76,7 +84,7 @@ fn output_for(options: Options) -> Text {
   is_winner = final_list.find_winners(branches, options.winners)
   council = Council(options.size, branches)
   method = options.final?.method else return report.write(council)
-  FinalList(Allocation.of(council, method), is_winner, options.keep_held).csv()
+  FinalList(Allocation.of(council, method), is_winner, keep_held).csv()
 }
 
 // Prints the message on standard error, with any control characters escaped, and returns the code.
@@ -85,7 +93,7 @@ fn stop(exit_code: u8, message: Str) -> u8 {
 }
 
 fn main() -> u8 {
-  options = cli.read<Options>("apportion") catch e { return cli.report(e) }
+  options = read_options() catch e { return cli.report(e) }
   text = output_for(options) catch e {
     return match e {
       Refusal(refusal) => stop(1, "refused: {refusal.reason()}")
