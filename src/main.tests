@@ -564,3 +564,19 @@ test "--keep-held may be repeated, since it has no value to drop" with scenarios
     expect run_command("--keep-held --size 6 --final adams --keep-held", input: one_holder) == once
   })
 }
+
+const three_and_one = "branch,members,held,places,change,lot\nA,5,,3,,\nB,3,,1,,\n"
+
+test "a table may start below the sheet's first row" with scenarios {
+  with_tool(() => {
+    for input in [
+      ",\nbranch,members\nA,5\nB,3\n",
+      ";;\r\n\r\n; ;\r\n;branch;members\r\n;A;5\r\n;B;3\r\n",
+    ] {
+      expect run_command(by_dhondt, input: input) == printed(three_and_one)
+    }
+
+    expect run_command(by_dhondt, input: ",\n,\nbranch,members\nA,5\nA,3\n")
+      == refusal(2, "line 5: A is listed twice")
+  })
+}
