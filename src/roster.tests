@@ -95,8 +95,10 @@ test "any branches read back, with any separator and order of columns" (
   expect read(file_of(cells.map(row => columns.map(column => row[column])), separator)) == branches
 }
 
+fn Separator.mark(self) -> Str { [",", ";", "\t", "|"][Int(self)] }
+
 fn file_of(cells: [List<Text>], separator: Separator) -> Text {
-  cells.map(row => row.join([",", ";", "\t", "|"][Int(separator)])).join("\n")
+  cells.map(row => row.join(separator.mark())).join("\n")
 }
 
 fn cell_for(limit: Count?) -> Text { limit.map(count => "{count}") else "" }
@@ -308,4 +310,82 @@ test "nothing under a blank heading is dropped, and the first is reported" (
         == "line {at + 1}: \"{typed}\" is in a column with no heading"
     }
   }
+}
+
+// A good table, and one for each kind of mistake. They're written with commas, and a ~ stands for
+// a separator that the file doesn't use.
+const tables = [
+  "branch,members,minimum,cap,held\nA,5,1,,2\nB,3,,4,",
+  "members,,branch\n5,,A~ B~ C\n3,,D~ E~ F",
+  "name,count\nA,5",
+  "branch,members,notes~ if any\nA,5,",
+  "branch,cap\nA,5",
+  "branch,members,cap,cap\nA,5,,",
+  "branch,members",
+  "branch,members\nA,5\nB,3\na,1",
+  "branch,members\nA,5\nTotal,5",
+  "branch,members\nA,5\n,3",
+  "branch,members\nA,5\nB,",
+  "branch,members,cap\nA,5,1 0",
+  "branch,members,\nA,5,x",
+  "branch,members,cap\nA,5,\nB,3",
+  "branch,members\nA,5\nB",
+  "branch,members\nA,5,\nB,3",
+  "branch,members\nA,5\n\"B,3",
+]
+
+fn cells_of(table: Str, separator: Separator) -> List<List<Text>> {
+  unused = if separator is :comma { ";" } else { "," }
+  table.lines().map(line => line.split(',').map(cell => cell.replace("~", unused)))
+}
+
+type Answer = branches(List<Branch>) | refused(RosterError)
+
+fn answer_for(text: Str) -> Answer {
+  branches = read(text) catch e { return :refused(e) }
+  :branches(branches)
+}
+
+fn blank_row(width: Size, separator: Separator, edit rng: random.Rng) -> Text {
+  cells = List.filled_by(width, _ => {
+    blank = a_few_of(blanks, edit rng)
+    if rng.below(4) == 0 { "\"{blank}\"" } else { blank }
+  })
+
+  cells.join(separator.mark()) + if rng.below(2) == 0 { "\n" } else { "\r\n" }
+}
+
+test "blank rows above the header change nothing but a line's number" (
+  separator: Separator,
+  seed: Int,
+) {
+  var rng = random.new(seed)
+  for table in tables {
+    plain = file_of(cells_of(table, separator), separator)
+
+    // The CSV library guesses a separator from the first 20 rows.
+    count = rng.below(50)
+    above = List.filled_by(count, _ => blank_row(rng.below(8), separator, edit rng)).join("")
+    var expected = answer_for(plain)
+    if edit expected is :refused(error) { error.line += count }
+    expect answer_for(above + plain) == expected
+  }
+}
+
+test "a blank row above the header may have another separator than the table" {
+  above = file_of(List.filled(30, ["", " ", ""]), each(Separator.all))
+  table = file_of([["branch", "members"], ["A", "5"]], each(Separator.all))
+  expect read("{above}\n{table}") == [Branch { name: "A", members: 5 }]
+}
+
+test "nothing that's typed above the header is skipped" {
+  typed = each("council 2027", "-", "0", ";")
+  expect reason_for(",\n,{typed}\nbranch,members\nA,5")
+    == "line 2: the column \"{typed}\" isn't branch, members, minimum, cap or held"
+}
+
+test "a file with nothing but blanks is refused" (separator: Separator, seed: Int) {
+  var rng = random.new(seed)
+  rows = List.filled_by(rng.below(30), _ => blank_row(rng.below(8), separator, edit rng))
+  expect reason_for(rows.join("")) == "line 1: there's no column named branch"
 }
