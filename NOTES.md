@@ -77,6 +77,9 @@ read `won` or `lost`. C isn't in that draw, because of rule 13, and reads `lost`
   are plain digits, with no thousands separators.
 - A cell is blank if it has only spaces and zero-width characters, and a row of blanks is skipped.
   Every row needs as many cells as the header, counting those of blank columns.
+- The header is the first row that isn't blank, and it decides the file's separator. The blank rows
+  above it may have any of the four. A message gives a line's true number, counting skipped rows.
+  A file with nothing but blanks is refused at line 1.
 - To compare names, U+00AD, U+200B, U+200C, U+200D, U+2060 and U+FEFF are left out first. Then any
   run of spaces, of whatever kind, counts as one, and spaces at either end, case and the way an
   accent was typed are ignored. i, I, İ and ı are one letter, however the dot was typed, and every

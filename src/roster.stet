@@ -51,7 +51,7 @@ spec fn has_no_totals(branches: [Branch]) -> Bool {
 pub fn read(text: Str) -> List<Branch> {
   claim if succeeds { has_no_repeats(result) and has_no_totals(result) }
 
-  read_rows(text) catch csv.ParseError(e) {
+  read_rows(with_top_rows_emptied(text)) catch csv.ParseError(e) {
     fail RosterError { line: e.line, mistake: :not_csv(e.kind) }
   }
 }
@@ -60,6 +60,7 @@ fn read_rows(text: Str) -> List<Branch> {
   claim if succeeds { has_no_repeats(result) and has_no_totals(result) }
 
   var sheet = Sheet(text), branches = List<Branch>(), names = Set<Text>()
+  header_line = sheet.rows.line
   while sheet.rows.next() {
     invariant every branch in branches { names.has(key_for(branch.name)) }
 
@@ -74,7 +75,10 @@ fn read_rows(text: Str) -> List<Branch> {
     branches.push(branch)
   }
 
-  if branches.is_empty() { fail RosterError { line: 1, mistake: :no_branches } }
+  if branches.is_empty() {
+    fail RosterError { line: header_line, mistake: :no_branches }
+  }
+
   branches
 }
 
@@ -83,15 +87,64 @@ type Sheet { rows: csv.Reader, headings: List<Text> }
 
 // Reads the header.
 fn Sheet.new(text: Str) -> Sheet {
-  var rows = csv.reader(text, csv.guess_separator(text))
-  if not rows.next() {
+  var rows = csv.reader(text, separator_of(text))
+  if not next_filled_row(edit rows) {
     fail RosterError { line: 1, mistake: :missing_column(Column.branch.name) }
   }
 
-  headings = rows.row.map(cell => if cell.is_blank() { "" } else { cell.trim().lower_ascii() })
+  headings = rows.row.map(heading_in)
   sheet = Sheet { rows, headings }
   check_header(sheet)
   sheet
+}
+
+const separators: [csv.Separator; 4] = [',', ';', '|', '\t']
+
+// The header decides, since blank rows can mislead `csv.guess_separator`.
+fn separator_of(text: Str) -> csv.Separator {
+  for separator in separators {
+    var rows = csv.reader(text, separator)
+    has_header = next_filled_row(edit rows) catch _ { false }
+    if has_header and rows.row.any(cell => Column.from_name(heading_in(cell)) is not none) {
+      return separator
+    }
+  }
+
+  // The file will be refused, so this only affects the message.
+  csv.guess_separator(text.lines().filter(line => not is_blank_line(line)).join("\n"))
+}
+
+// The blank rows above the header may have any separator, so no one reader could skip them all.
+// They're left as empty lines, which a reader skips but still counts.
+fn with_top_rows_emptied(text: Str) -> Text {
+  var lines = text.split('\n').list()
+  for edit line in lines {
+    if not is_blank_line(line.trim_suffix("\r")) { break }
+    line = ""
+  }
+
+  lines.join("\n")
+}
+
+fn is_blank_line(line: Str) -> Bool {
+  separators.any(separator => {
+    var rows = csv.reader(line, separator)
+    is_filled = next_filled_row(edit rows) catch _ { true }
+    not is_filled
+  })
+}
+
+// Returns false if only rows of blanks are left.
+fn next_filled_row(edit rows: csv.Reader) -> Bool {
+  while rows.next() {
+    if not rows.row.all(cell => cell.is_blank()) { return true }
+  }
+
+  false
+}
+
+fn heading_in(cell: Str) -> Text {
+  if cell.is_blank() { "" } else { cell.trim().lower_ascii() }
 }
 
 fn check_header(sheet: Sheet) {

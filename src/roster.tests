@@ -373,7 +373,8 @@ test "blank rows above the header change nothing but a line's number" (
 }
 
 test "a blank row above the header may have another separator than the table" {
-  above = file_of(List.filled(30, ["", " ", ""]), each(Separator.all))
+  blank = each(" ", `""`)
+  above = file_of(List.filled(30, ["", blank, ""]), each(Separator.all))
   table = file_of([["branch", "members"], ["A", "5"]], each(Separator.all))
   expect read("{above}\n{table}") == [Branch { name: "A", members: 5 }]
 }
@@ -389,3 +390,5 @@ test "a file with nothing but blanks is refused" (separator: Separator, seed: In
   rows = List.filled_by(rng.below(30), _ => blank_row(rng.below(8), separator, edit rng))
   expect reason_for(rows.join("")) == "line 1: there's no column named branch"
 }
+
+expect reason_for("\"\"|\"\"\n") == "line 1: there's no column named branch"
