@@ -580,3 +580,14 @@ test "a table may start below the sheet's first row" with scenarios {
       == refusal(2, "line 5: A is listed twice")
   })
 }
+
+test "a cell that looks blank is blank" with scenarios {
+  with_tool(() => {
+    expect run_command(by_dhondt, input: "branch,members,cap\nA,5,\u{200b}\nB,3,\n")
+      == printed(three_and_one)
+
+    input = "branch,members,minimum,cap,held\nA,5,,\u{200b},2\nB,3,\u{2060}, \u{ad},\u{feff}\n"
+    expect run_command(by_dhondt, input: input)
+      == printed("branch,members,held,places,change,lot\nA,5,2,3,1,\nB,3,0,1,1,\n")
+  })
+}
