@@ -262,7 +262,7 @@ test "a name that only resembles a totals row's is an ordinary branch" (seed: In
   }
 }
 
-const blanks = spaces + "\u{200b}\u{feff}"
+const blanks = spaces + invisibles
 
 // Two branches and an empty row, with that many blank columns put in anywhere.
 fn cells_with_blank_columns(count: Size, edit rng: random.Rng) -> List<List<Text>> {
@@ -300,7 +300,7 @@ test "nothing under a blank heading is dropped, and the first is reported" (
   var rng = random.new(seed)
   blank = cells_with_blank_columns(count, edit rng)
   for column, heading in blank[0] {
-    if not heading.is_blank() { continue }
+    if heading is "branch" | "members" | "cap" { continue }
 
     // This fills the column from the bottom up.
     var cells = copy blank
@@ -317,6 +317,7 @@ test "nothing under a blank heading is dropped, and the first is reported" (
 const tables = [
   "branch,members,minimum,cap,held\nA,5,1,,2\nB,3,,4,",
   "members,,branch\n5,,A~ B~ C\n3,,D~ E~ F",
+  "branch,members\nA,5\n,\nB,3",
   "name,count\nA,5",
   "branch,members,notes~ if any\nA,5,",
   "branch,cap\nA,5",
@@ -392,3 +393,26 @@ test "a file with nothing but blanks is refused" (separator: Separator, seed: In
 }
 
 expect reason_for("\"\"|\"\"\n") == "line 1: there's no column named branch"
+
+test "any blank cell reads as an empty one, wherever it stands" (separator: Separator, seed: Int) {
+  var rng = random.new(seed)
+  for table in tables {
+    var cells = cells_of(table, separator)
+    expected = answer_for(file_of(cells, separator))
+    for edit row in cells {
+      for edit cell in row {
+        if cell == "" { cell = a_few_of(blanks, edit rng) }
+      }
+    }
+
+    expect answer_for(file_of(cells, separator)) == expected
+  }
+}
+
+test "no other character makes a blank cell, even if it's invisible" {
+  cell = each("\u{200e}", "\u{fe0f}", "\u{34f}", "\u{2061}", "\u{0}", "-")
+  expect read("branch,members,cap\nA,5,{cell}") fails RosterError {
+    line: 2,
+    mistake: :not_a_count("cap", _),
+  }
+}
