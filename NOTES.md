@@ -75,16 +75,18 @@ read `won` or `lost`. C isn't in that draw, because of rule 13, and reads `lost`
   caps leave no room for a larger council, the report says so.
 - An unknown column is refused, even if it's empty, so that a misspelled `cap` isn't ignored. Counts
   are plain digits, with no thousands separators.
-- A cell is blank if it has only spaces and zero-width characters, and a row of blanks is skipped.
-  Every row needs as many cells as the header, counting those of blank columns.
+- The invisible characters are U+00AD, U+200B, U+200C, U+200D, U+2060 and U+FEFF. A cell is blank if
+  it has only those and spaces, of any kind. A branch's `members` can't be blank.
+- A row of blanks is skipped. Every row needs as many cells as the header, counting those of blank
+  columns.
 - The header is the first row that isn't blank, and it decides the file's separator. The blank rows
   above it may have any of the four. A message gives a line's true number, counting skipped rows.
   A file with nothing but blanks is refused at line 1.
-- To compare names, U+00AD, U+200B, U+200C, U+200D, U+2060 and U+FEFF are left out first. Then any
-  run of spaces, of whatever kind, counts as one, and spaces at either end, case and the way an
-  accent was typed are ignored. i, I, İ and ı are one letter, however the dot was typed, and every
-  other accent counts. A repeat is refused at its later line, and a name with nothing left is
-  refused as no name. Names are printed and ordered as typed, without the spaces at either end.
+- To compare names, the invisible characters are left out first. Then any run of spaces, of whatever
+  kind, counts as one, and spaces at either end, case and the way an accent was typed are ignored.
+  i, I, İ and ı are one letter, however the dot was typed, and every other accent counts. A repeat
+  is refused at its later line, and a blank name is refused as no name. Names are printed and
+  ordered as typed, without the spaces at either end.
 - A totals row is known by its name alone, compared in that way, even if the row has too many cells
   or too few. `Total :`, with a space before its colon, is one too. A row with a broken quote is
   refused for that instead. If a file has several mistakes, the first line with one is reported.

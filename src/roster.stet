@@ -67,7 +67,7 @@ fn read_rows(text: Str) -> List<Branch> {
     check_row(sheet)
 
     // Spreadsheets export an empty row as bare separators.
-    if sheet.rows.row.all(cell => cell.is_blank()) { continue }
+    if sheet.rows.row.all(is_blank_cell) { continue }
 
     branch = read_branch(sheet)
     if not names.add(key_for(branch.name)) { fail error_at(sheet, :repeated_name(branch.name)) }
@@ -137,14 +137,14 @@ fn is_blank_line(line: Str) -> Bool {
 // Returns false if only rows of blanks are left.
 fn next_filled_row(edit rows: csv.Reader) -> Bool {
   while rows.next() {
-    if not rows.row.all(cell => cell.is_blank()) { return true }
+    if not rows.row.all(is_blank_cell) { return true }
   }
 
   false
 }
 
 fn heading_in(cell: Str) -> Text {
-  if cell.is_blank() { "" } else { cell.trim().lower_ascii() }
+  if is_blank_cell(cell) { "" } else { cell.trim().lower_ascii() }
 }
 
 fn check_header(sheet: Sheet) {
@@ -174,7 +174,7 @@ fn check_row(sheet: Sheet) {
   }
 
   for at, cell in sheet.rows.row {
-    if sheet.headings[at] == "" and not cell.is_blank() {
+    if sheet.headings[at] == "" and not is_blank_cell(cell) {
       fail error_at(sheet, :no_heading(unicode.trim(cell)))
     }
   }
@@ -184,7 +184,7 @@ fn read_branch(sheet: Sheet) -> Branch {
   claim if succeeds { result.name == cell_in(sheet, :branch) }
 
   name = cell_in(sheet, :branch)
-  if key_for(name).is_empty() { fail error_at(sheet, :blank_name) }
+  if is_blank_cell(name) { fail error_at(sheet, :blank_name) }
   if name.chars.any(char => char.is_unsafe_to_print()) { fail error_at(sheet, :unprintable_name) }
 
   Branch {
@@ -196,13 +196,20 @@ fn read_branch(sheet: Sheet) -> Branch {
   }
 }
 
+fn is_invisible(char: Char) -> Bool {
+  char is '\u{ad}' | '\u{200b}'..='\u{200d}' | '\u{2060}' | '\u{feff}'
+}
+
+// `Str.is_blank` won't do, since it doesn't count a soft hyphen.
+fn is_blank_cell(cell: Str) -> Bool {
+  cell.chars.all(char => char.is_space() or is_invisible(char))
+}
+
 // Two names are the same if their keys are. A key is only for comparing, and is never printed.
 pub fn key_for(name: Str) -> Text {
   var visible = ""
   for char in name.chars {
-    if char is not '\u{ad}' | '\u{200b}'..='\u{200d}' | '\u{2060}' | '\u{feff}' {
-      visible.push_char(char)
-    }
+    if not is_invisible(char) { visible.push_char(char) }
   }
 
   with_plain_i(unicode.name_key(unicode.words(visible).join(" ")))
@@ -237,7 +244,8 @@ fn is_totals_name(name: Str) -> Bool {
 // A column that the file or the row leaves out reads as blank.
 fn cell_in(sheet: Sheet, column: Column) -> Text {
   at = sheet.headings.find(column.name) else return ""
-  unicode.trim(sheet.rows.row.get(at) else return "")
+  cell = sheet.rows.row.get(at) else return ""
+  if is_blank_cell(cell) { "" } else { unicode.trim(cell) }
 }
 
 fn count_in(sheet: Sheet, column: Column) -> Count {
