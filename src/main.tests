@@ -591,3 +591,14 @@ test "a cell that looks blank is blank" with scenarios {
       == printed("branch,members,held,places,change,lot\nA,5,2,3,1,\nB,3,0,1,1,\n")
   })
 }
+
+test "stray spaces don't get a good file refused" with scenarios {
+  input = each(
+    "branch,members\u{a0}\nA,5\nB,3\n",
+    "branch,members\nA,5\nB,3\n \n",
+    "branch\u{200b},members\u{a0}\nA,5\u{200b}\n,,,\nB,3\n \n",
+  )
+  with_tool(() => {
+    expect run_command(by_dhondt, input: input) == printed(three_and_one)
+  })
+}
