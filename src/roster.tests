@@ -356,20 +356,31 @@ fn blank_row(width: Size, separator: Separator, edit rng: random.Rng) -> Text {
   cells.join(separator.mark()) + if rng.below(2) == 0 { "\n" } else { "\r\n" }
 }
 
-test "blank rows above the header change nothing but a line's number" (
+// There may be more than the 20 rows that the CSV library guesses a separator from.
+fn blank_rows(separator: Separator, edit rng: random.Rng) -> Text {
+  List.filled_by(rng.below(50), _ => blank_row(rng.below(8), separator, edit rng)).join("")
+}
+
+test "blank rows of any width, anywhere, change nothing but a line's number" (
   separator: Separator,
   seed: Int,
 ) {
   var rng = random.new(seed)
   for table in tables {
-    plain = file_of(cells_of(table, separator), separator)
+    cells = cells_of(table, separator)
+    var text = "", new_lines = List<Int>()
+    for row in cells {
+      text.add(blank_rows(separator, edit rng))
+      new_lines.push(text.count("\n") + 1)
+      text.add(row.join(separator.mark()) + "\n")
+    }
 
-    // The CSV library guesses a separator from the first 20 rows.
-    count = rng.below(50)
-    above = List.filled_by(count, _ => blank_row(rng.below(8), separator, edit rng)).join("")
-    var expected = answer_for(plain)
-    if edit expected is :refused(error) { error.line += count }
-    expect answer_for(above + plain) == expected
+    // An open quote would take in the rows below it.
+    if not table.has('"') { text.add(blank_rows(separator, edit rng)) }
+
+    var expected = answer_for(file_of(cells, separator))
+    if edit expected is :refused(error) { error.line = new_lines[error.line - 1] }
+    expect answer_for(text) == expected
   }
 }
 
@@ -388,8 +399,7 @@ test "nothing that's typed above the header is skipped" {
 
 test "a file with nothing but blanks is refused" (separator: Separator, seed: Int) {
   var rng = random.new(seed)
-  rows = List.filled_by(rng.below(30), _ => blank_row(rng.below(8), separator, edit rng))
-  expect reason_for(rows.join("")) == "line 1: there's no column named branch"
+  expect reason_for(blank_rows(separator, edit rng)) == "line 1: there's no column named branch"
 }
 
 expect reason_for("\"\"|\"\"\n") == "line 1: there's no column named branch"
@@ -415,4 +425,54 @@ test "no other character makes a blank cell, even if it's invisible" {
     line: 2,
     mistake: :not_a_count("cap", _),
   }
+}
+
+test "spaces and invisible characters around a heading or a count change nothing" (
+  separator: Separator,
+  seed: Int,
+) {
+  var rng = random.new(seed)
+  for table in tables {
+    var cells = cells_of(table, separator)
+    expected = answer_for(file_of(cells, separator))
+    headings = copy cells[0]
+
+    // A tab is a space too, unless it's the separator.
+    padding = if separator is :tab {
+      blanks
+    } else if rng.below(2) == 0 {
+      blanks + "\t"
+    } else {
+      "\t"
+    }
+
+    for line, edit row in cells {
+      for at, edit cell in row {
+        if line == 0 or headings.get(at) is some("members" | "minimum" | "cap" | "held") {
+          cell = a_few_of(padding, edit rng) + cell + a_few_of(padding, edit rng)
+        }
+      }
+    }
+
+    expect answer_for(file_of(cells, separator)) == expected
+  }
+}
+
+test "inside a heading or a count, they're refused" {
+  for char in blanks.chars {
+    expect read("branch,mem{char}bers\nA,5") fails RosterError {
+      line: 1,
+      mistake: :unknown_column(_),
+    }
+
+    expect read("branch,members\nA,1{char}000") fails RosterError {
+      line: 2,
+      mistake: :not_a_count("members", _),
+    }
+  }
+}
+
+test "a row with anything in it still needs as many cells as the header" {
+  expect reason_for("branch,members\nA,5\n{each("B", ",,3", "B,3, ", ";")}")
+    == "line 3: a row has a different number of cells than the header"
 }
