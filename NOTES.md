@@ -33,6 +33,8 @@ read `won` or `lost`. C isn't in that draw, because of rule 13, and reads `lost`
 15. Two names that differ only in case, Turkish or not, never both get places, and either finds the
     branch after `--winner`.
 16. No option's value is silently dropped.
+17. Blank rows, and spaces or invisible characters around a heading or a count, never change an
+    answer, except for a message's line number.
 
 ## Other rules
 - Largest remainder uses one common rate within the limits. README.md has an example.
@@ -77,8 +79,10 @@ read `won` or `lost`. C isn't in that draw, because of rule 13, and reads `lost`
   are plain digits, with no thousands separators.
 - The invisible characters are U+00AD, U+200B, U+200C, U+200D, U+2060 and U+FEFF. A cell is blank if
   it has only those and spaces, of any kind. A branch's `members` can't be blank.
-- A row of blanks is skipped. Every row needs as many cells as the header, counting those of blank
-  columns.
+- Those same characters are ignored at either end of a heading or a count, and refused inside one.
+  If the cell is quoted, they have to be inside its quotes, or the quote is broken.
+- A row of blanks is skipped, however many cells it has. Every other row needs as many cells as the
+  header, counting those of blank columns.
 - The header is the first row that isn't blank, and it decides the file's separator. The blank rows
   above it may have any of the four. A message gives a line's true number, counting skipped rows.
   A file with nothing but blanks is refused at line 1.

@@ -61,14 +61,10 @@ fn read_rows(text: Str) -> List<Branch> {
 
   var sheet = Sheet(text), branches = List<Branch>(), names = Set<Text>()
   header_line = sheet.rows.line
-  while sheet.rows.next() {
+  while next_filled_row(edit sheet.rows) {
     invariant every branch in branches { names.has(key_for(branch.name)) }
 
     check_row(sheet)
-
-    // Spreadsheets export an empty row as bare separators.
-    if sheet.rows.row.all(is_blank_cell) { continue }
-
     branch = read_branch(sheet)
     if not names.add(key_for(branch.name)) { fail error_at(sheet, :repeated_name(branch.name)) }
 
@@ -100,7 +96,7 @@ fn Sheet.new(text: Str) -> Sheet {
 
 const separators: [csv.Separator; 4] = [',', ';', '|', '\t']
 
-// The header decides, since blank rows can mislead `csv.guess_separator`.
+// The header decides, since blank rows and stray tabs can mislead `csv.guess_separator`.
 fn separator_of(text: Str) -> csv.Separator {
   for separator in separators {
     var rows = csv.reader(text, separator)
@@ -111,7 +107,18 @@ fn separator_of(text: Str) -> csv.Separator {
   }
 
   // The file will be refused, so this only affects the message.
-  csv.guess_separator(text.lines().filter(line => not is_blank_line(line)).join("\n"))
+  filled = text.lines().filter(line => not is_blank_line(line))
+  csv.guess_separator(filled.map(without_stray_tabs).join("\n"))
+}
+
+// A tab that's beside another separator, or at either end of the line, is only a space.
+fn without_stray_tabs(line: Str) -> Text {
+  var tidy: Text = line
+  for mark in [",", ";", "|"] {
+    tidy = tidy.split_text(mark).map(cell => unpadded(cell)).join(mark)
+  }
+
+  tidy
 }
 
 // The blank rows above the header may have any separator, so no one reader could skip them all.
@@ -143,9 +150,7 @@ fn next_filled_row(edit rows: csv.Reader) -> Bool {
   false
 }
 
-fn heading_in(cell: Str) -> Text {
-  if is_blank_cell(cell) { "" } else { cell.trim().lower_ascii() }
-}
+fn heading_in(cell: Str) -> Text { unpadded(cell).lower_ascii() }
 
 fn check_header(sheet: Sheet) {
   named = sheet.headings.filter(heading => heading != "")
@@ -161,7 +166,7 @@ fn check_header(sheet: Sheet) {
   }
 }
 
-// Refuses a row that can't be a branch or a blank.
+// Refuses a row that can't be a branch.
 fn check_row(sheet: Sheet) {
   claim if succeeds { not is_totals_name(cell_in(sheet, :branch)) }
 
@@ -191,7 +196,7 @@ fn read_branch(sheet: Sheet) -> Branch {
     name,
     members: count_in(sheet, :members),
     minimum: count_or_zero_in(sheet, :minimum),
-    cap: if cell_in(sheet, :cap).is_empty() { none } else { count_in(sheet, :cap) },
+    cap: if is_blank_cell(cell_in(sheet, :cap)) { none } else { count_in(sheet, :cap) },
     held: if sheet.headings.has(Column.held.name) { count_or_zero_in(sheet, :held) } else { none },
   }
 }
@@ -200,10 +205,12 @@ fn is_invisible(char: Char) -> Bool {
   char is '\u{ad}' | '\u{200b}'..='\u{200d}' | '\u{2060}' | '\u{feff}'
 }
 
-// `Str.is_blank` won't do, since it doesn't count a soft hyphen.
-fn is_blank_cell(cell: Str) -> Bool {
-  cell.chars.all(char => char.is_space() or is_invisible(char))
+fn unpadded(cell: Str) -> Str {
+  unicode.trim_where(cell, char => char.is_space() or is_invisible(char))
 }
+
+// `Str.is_blank` won't do, since it doesn't count a soft hyphen.
+fn is_blank_cell(cell: Str) -> Bool { unpadded(cell).is_empty() }
 
 // Two names are the same if their keys are. A key is only for comparing, and is never printed.
 pub fn key_for(name: Str) -> Text {
@@ -244,17 +251,16 @@ fn is_totals_name(name: Str) -> Bool {
 // A column that the file or the row leaves out reads as blank.
 fn cell_in(sheet: Sheet, column: Column) -> Text {
   at = sheet.headings.find(column.name) else return ""
-  cell = sheet.rows.row.get(at) else return ""
-  if is_blank_cell(cell) { "" } else { unicode.trim(cell) }
+  unicode.trim(sheet.rows.row.get(at) else return "")
 }
 
 fn count_in(sheet: Sheet, column: Column) -> Count {
-  cell = cell_in(sheet, column)
+  cell = unpadded(cell_in(sheet, column))
   cell.parse_digits(10) else fail error_at(sheet, :not_a_count(column.name, cell))
 }
 
 fn count_or_zero_in(sheet: Sheet, column: Column) -> Count {
-  if cell_in(sheet, column).is_empty() { 0 } else { count_in(sheet, column) }
+  if is_blank_cell(cell_in(sheet, column)) { 0 } else { count_in(sheet, column) }
 }
 
 fn error_at(sheet: Sheet, take mistake: Mistake) -> RosterError {

@@ -458,6 +458,16 @@ test "spaces and invisible characters around a heading or a count change nothing
   }
 }
 
+test "stray tabs aren't taken for the separator, even if no column is known" {
+  expect read("\tbranch\t,\tmembers\t\nA,\t5\t") == [Branch { name: "A", members: 5 }]
+  expect reason_for("name,\tcount\t\nA,\t5\t") == reason_for("name,count\nA,5")
+}
+
+test "a header with no known column is refused for its first heading" {
+  expect reason_for(file_of([["name", "count"], ["A", "5"]], each(Separator.all)))
+    == `line 1: the column "name" isn't branch, members, minimum, cap or held`
+}
+
 test "inside a heading or a count, they're refused" {
   for char in blanks.chars {
     expect read("branch,mem{char}bers\nA,5") fails RosterError {
