@@ -94,21 +94,32 @@ fn Sheet.new(text: Str) -> Sheet {
   sheet
 }
 
+// A tab comes last, since it may only be a space beside the real separator.
 const separators: [csv.Separator; 4] = [',', ';', '|', '\t']
 
 // The header decides, since blank rows and stray tabs can mislead `csv.guess_separator`.
 fn separator_of(text: Str) -> csv.Separator {
+  var best: csv.Separator? = none, most = 0
   for separator in separators {
-    var rows = csv.reader(text, separator)
-    has_header = next_filled_row(edit rows) catch _ { false }
-    if has_header and rows.row.any(cell => Column.from_name(heading_in(cell)) is not none) {
-      return separator
+    count = known_headings(text, separator)
+    if count > most {
+      best = separator
+      most = count
     }
   }
+
+  if best is some(separator) { return separator }
 
   // The file will be refused, so this only affects the message.
   filled = text.lines().filter(line => not is_blank_line(line))
   csv.guess_separator(filled.map(without_stray_tabs).join("\n"))
+}
+
+fn known_headings(text: Str, separator: csv.Separator) -> Size {
+  var rows = csv.reader(text, separator)
+  has_header = next_filled_row(edit rows) catch _ { false }
+  if not has_header { return 0 }
+  rows.row.count(cell => Column.from_name(heading_in(cell)) is not none)
 }
 
 // A tab that's beside another separator, or at either end of the line, is only a space.

@@ -468,6 +468,11 @@ test "a header with no known column is refused for its first heading" {
     == `line 1: the column "name" isn't branch, members, minimum, cap or held`
 }
 
+test "a comma in a wrong heading isn't taken for the separator" {
+  expect reason_for("branch;members;minimum, cap\nA;5;1")
+    == `line 1: the column "minimum, cap" isn't branch, members, minimum, cap or held`
+}
+
 test "inside a heading or a count, they're refused" {
   for char in blanks.chars {
     expect read("branch,mem{char}bers\nA,5") fails RosterError {
