@@ -1,10 +1,7 @@
 # Notes
 
 ## Open questions about the spec
-With `--keep-held`, what if more branches hold their tied place than there are places? Say A, B and C
-are tied for one place, and A and B both hold it. The ticket has both keep it without a draw, but the
-council would then be too large, against rule 1. So for now neither keeps it: A and B draw lots, and
-read `won` or `lost`. C isn't in that draw, because of rule 13, and reads `lost`.
+None.
 
 ## Rules that must always hold
 1. Every allocation adds up to the council's size, however its tie is settled.
@@ -53,7 +50,9 @@ read `won` or `lost`. C isn't in that draw, because of rule 13, and reads `lost`
   no place is. Winners' names are compared as branches' are.
 - A tied branch holds its tied place if its `held` is at least the higher of its two figures. With
   `--keep-held` it keeps that place and isn't in the draw, as long as there's a place for every such
-  branch. If that leaves no place open, the other tied branches lose without a draw.
+  branch. If that leaves no place open, the other tied branches lose without a draw. With more
+  holders than tied places, none keeps its place, the holders draw among themselves, and the other
+  tied branches read `lost`.
 - `--keep-held` is a wrong option without `--final` or a `held` column. It's the one that's named if
   `--winner` or `--max-loss` lacks the same thing.
 - Under Adams and Huntington-Hill, every first place comes before anyone's second. If there are too

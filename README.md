@@ -14,7 +14,9 @@ Building needs Python 3.11 or later and a C compiler. Keep tmp/main.foreign besi
 
 The file is CSV, with the columns `branch` and `members`, and optionally `minimum`, `cap` and
 `held`, whose cells may be blank. A column with no heading is ignored if it's all blank, and refused
-if it has anything in it. With no file, standard input is read. Here is part of that report:
+if it has anything in it. Blank rows are skipped, even above the header, and so are spaces and
+invisible characters around a heading or a count. With no file, standard input is read. Here is part
+of that report:
 
     Places in a council of 18
     Branch     Members  Minimum  Cap  Largest remainder  D'Hondt  Sainte-Laguë  Huntington-Hill  Adams
@@ -57,9 +59,12 @@ lists. For Turkish, i, I, İ and ı count as one letter. **Repeats that are spel
 noticed:** North East and Northeast are two branches, and so are Vik and Vík. **Nor are capitals
 that drop an accent,** so Αθήνα and ΑΘΗΝΑ would both get places.
 
+A name with a line break, a direction mark or another control character in it is refused. At either
+end of a name, a line break or a tab only counts as a space.
+
 It exits with 0 after a report or a final list, 1 if the council or the draw is refused, 2 for a
 wrong option or file, 3 if output was lost, and 4 if an allocation failed its check, which would be
-a bug.
+a bug. Giving `--size`, `--max-loss` or `--final` twice is a wrong option.
 
 200 branches take about half a second, 1,000 about five seconds, 3,000 about half a minute and
 10,000 two or three minutes. A final list needs no margins, and takes 20 seconds for 100,000.
@@ -71,7 +76,8 @@ or lose under each method. By itself it changes no allocation.
 `--max-loss N` protects all but N of a branch's held places, up to its cap, as long as it has
 members. The greater of its minimum and its protected places then acts as its minimum, throughout
 the report. So a protected place is lost only with the branch's last member, and a first member
-brings the protection back. The council is refused if it's too small for those places.
+brings the protection back. The council is refused if it's too small for those places. A blank
+`held` is 0, so **`--max-loss` protects nobody if `held` is all blank.**
 
 `--final METHOD` prints just that method's allocation, as CSV. The methods are `largest-remainder`,
 `dhondt`, `sainte-lague`, `huntington-hill` and `adams`. If there's a tie, the list is refused until
@@ -171,6 +177,8 @@ the file or after `--winner`, so they don't rule out a branch being counted twic
   change in a contest, or their lower figure falls in a larger council.
 - That a good file is accepted and read correctly, including generated files with their columns in
   any order and with blank columns.
+- That blank rows, and spaces or invisible characters around a heading or a count, change no answer
+  and no message, apart from its line number.
 - Which names match, on names retyped with other spaces, cases, accents and invisible characters,
   and that a `--winner` is a wrong option just if it's unknown or repeated. Every letter that has a
   case is tried in its other one, by the usual rules and the Turkish ones.

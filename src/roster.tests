@@ -233,6 +233,13 @@ test "a name that's only spaces and invisible characters is no name" (seed: Int)
   expect reason_for("branch,members\n{retyped("", edit rng)},1") == "line 2: the branch has no name"
 }
 
+test "a name with a line break, a direction mark or another control character is refused" {
+  expect read(
+    "branch,members\n\"A{each("\nB", "\u{200f}", "\u{202a}", "\tB", "\u{1b}")}\",1"
+  ) fails RosterError { line: 2, mistake: :unprintable_name }
+  expect read("branch,members\n\"\tA\n\",1") == [Branch { name: "A", members: 1 }]
+}
+
 const totals_names = ["total", "totals", "subtotal", "grand total"]
 
 test "a totals row is refused, whatever its name's form, its figures and its line" (seed: Int) {
