@@ -44,3 +44,18 @@ awk 'BEGIN {
 grep -qx 'B1,50,1,2,1,won' out
 [ "$(grep -c ',50,2,2,0,kept$' out)" = 5000 ]
 [ "$(grep -c ',50,1,1,0,lost$' out)" = 14999 ]
+
+# Any number of blank rows may come above the header and below it, and they're all counted.
+awk 'BEGIN {
+  for (i = 1; i <= 200000; i++) print " ; ;"
+  print "branch;members"
+  for (i = 1; i <= 200000; i++) print " "
+  print "A;5\nB;3"
+}' > sparse.csv
+"$PROGRAM" --size 4 --final dhondt sparse.csv > out
+printf 'branch,members,held,places,change,lot\nA,5,,3,,\nB,3,,1,,\n' | cmp - out
+echo 'a;1' >> sparse.csv
+code=0
+"$PROGRAM" --size 4 --final dhondt sparse.csv 2> err || code=$?
+[ "$code" = 2 ]
+grep -qx 'apportion: line 400004: a is listed twice' err
