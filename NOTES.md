@@ -1,7 +1,8 @@
 # Notes
 
 ## Open questions about the spec
-None.
+Does rule 17 cover a space outside a cell's quotes, as in `A, "5"`? For now it doesn't, since that
+isn't valid CSV. The row is refused for its quote, while `A," 5"` is read.
 
 ## Rules that must always hold
 1. Every allocation adds up to the council's size, however its tie is settled.
