@@ -1,9 +1,5 @@
 # Notes
 
-## Open questions about the spec
-Does rule 17 cover a space outside a cell's quotes, as in `A, "5"`? For now it doesn't, since that
-isn't valid CSV. The row is refused for its quote, while `A," 5"` is read.
-
 ## Rules that must always hold
 1. Every allocation adds up to the council's size, however its tie is settled.
 2. No branch gets less than its minimum or more than its cap.
@@ -32,7 +28,7 @@ isn't valid CSV. The row is refused for its quote, while `A," 5"` is read.
     branch after `--winner`.
 16. No option's value is silently dropped.
 17. Blank rows, and spaces or invisible characters around a heading or a count, never change an
-    answer, except for a message's line number.
+    answer, except for a message's line number. In a quoted cell, they have to be inside its quotes.
 
 ## Other rules
 - Largest remainder uses one common rate within the limits. README.md has an example.
@@ -80,7 +76,8 @@ isn't valid CSV. The row is refused for its quote, while `A," 5"` is read.
 - The invisible characters are U+00AD, U+200B, U+200C, U+200D, U+2060 and U+FEFF. A cell is blank if
   it has only those and spaces, of any kind. A branch's `members` can't be blank.
 - Those same characters are ignored at either end of a heading or a count, and refused inside one.
-  If the cell is quoted, they have to be inside its quotes, or the quote is broken.
+  A space or an invisible character outside a cell's quotes, as in `A, "5"`, is broken CSV and is
+  refused.
 - A row of blanks is skipped, however many cells it has. Every other row needs as many cells as the
   header, counting those of blank columns.
 - The header is the first row that isn't blank, and it decides the file's separator. The blank rows
