@@ -2,8 +2,8 @@
 import ./allocation { Allocation }
 import ./council { Branch, Council, fills }
 import ./draws { Draw, holds_tied_place, is_in_draw, keeps_place, places_to_draw }
+import ./names { key_for }
 import ./report
-import ./roster { key_for }
 import ./ties { is_settlement }
 
 type Lot = kept | won | lost

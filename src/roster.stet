@@ -1,7 +1,9 @@
 // Reads the secretary's list of branches, which is CSV with a header row.
 import csv
 import unicode
+import ./blanks { is_blank_cell, unpadded }
 import ./council { Branch, Count }
+import ./names { is_totals_name, key_for }
 
 type Column = branch | members | minimum | cap | held
 
@@ -59,14 +61,14 @@ pub fn read(text: Str) -> List<Branch> {
 fn read_rows(text: Str) -> List<Branch> {
   claim if succeeds { has_no_repeats(result) and has_no_totals(result) }
 
-  var sheet = Sheet(text), branches = List<Branch>(), names = Set<Text>()
+  var sheet = Sheet(text), branches = List<Branch>(), keys = Set<Text>()
   header_line = sheet.rows.line
   while next_filled_row(edit sheet.rows) {
-    invariant every branch in branches { names.has(key_for(branch.name)) }
+    invariant every branch in branches { keys.has(key_for(branch.name)) }
 
     check_row(sheet)
     branch = read_branch(sheet)
-    if not names.add(key_for(branch.name)) { fail error_at(sheet, :repeated_name(branch.name)) }
+    if not keys.add(key_for(branch.name)) { fail error_at(sheet, :repeated_name(branch.name)) }
 
     branches.push(branch)
   }
@@ -210,53 +212,6 @@ fn read_branch(sheet: Sheet) -> Branch {
     cap: if is_blank_cell(cell_in(sheet, :cap)) { none } else { count_in(sheet, :cap) },
     held: if sheet.headings.has(Column.held.name) { count_or_zero_in(sheet, :held) } else { none },
   }
-}
-
-fn is_invisible(char: Char) -> Bool {
-  char is '\u{ad}' | '\u{200b}'..='\u{200d}' | '\u{2060}' | '\u{feff}'
-}
-
-fn unpadded(cell: Str) -> Str {
-  unicode.trim_where(cell, char => char.is_space() or is_invisible(char))
-}
-
-// `Str.is_blank` won't do, since it doesn't count a soft hyphen.
-fn is_blank_cell(cell: Str) -> Bool { unpadded(cell).is_empty() }
-
-// Two names are the same if their keys are. A key is only for comparing, and is never printed.
-pub fn key_for(name: Str) -> Text {
-  var visible = ""
-  for char in name.chars {
-    if not is_invisible(char) { visible.push_char(char) }
-  }
-
-  with_plain_i(unicode.name_key(unicode.words(visible).join(" ")))
-}
-
-const dot_above = '\u{307}'
-
-// Turkish pairs i with İ and ı with I, where `name_key` pairs i with I. So all four have to be one
-// letter. The key is already in lower case, in which İ is an i and a separate dot.
-fn with_plain_i(key: Str) -> Text {
-  var plain = "", is_on_i = false
-  for char in unicode.nfd(key).chars {
-    if char is 'i' | 'ı' {
-      plain.push('i')
-      is_on_i = true
-    } else if not (is_on_i and char == dot_above) {
-      plain.push_char(char)
-      is_on_i = is_on_i and sorts_before_dot(char)
-    }
-  }
-
-  plain
-}
-
-// NFD puts some accents, such as those below a letter, between the letter and its dot.
-fn sorts_before_dot(char: Char) -> Bool { unicode.nfd("{dot_above}{char}") == "{char}{dot_above}" }
-
-fn is_totals_name(name: Str) -> Bool {
-  key_for(name).trim_suffix(":").trim_end() is "total" | "totals" | "subtotal" | "grand total"
 }
 
 // A column that the file or the row leaves out reads as blank.

@@ -269,7 +269,7 @@ test "a name that only resembles a totals row's is an ordinary branch" (seed: In
   }
 }
 
-const blanks = spaces + invisibles
+const blank_chars = spaces + invisibles
 
 // Two branches and an empty row, with that many blank columns put in anywhere.
 fn cells_with_blank_columns(count: Size, edit rng: random.Rng) -> List<List<Text>> {
@@ -281,7 +281,7 @@ fn cells_with_blank_columns(count: Size, edit rng: random.Rng) -> List<List<Text
   ]
   for _ in 0..count {
     at = rng.below(cells[0].size + 1)
-    for edit row in cells { row.insert(at, a_few_of(blanks, edit rng)) }
+    for edit row in cells { row.insert(at, a_few_of(blank_chars, edit rng)) }
   }
 
   cells
@@ -356,7 +356,7 @@ fn answer_for(text: Str) -> Answer {
 
 fn blank_row(width: Size, separator: Separator, edit rng: random.Rng) -> Text {
   cells = List.filled_by(width, _ => {
-    blank = a_few_of(blanks, edit rng)
+    blank = a_few_of(blank_chars, edit rng)
     if rng.below(4) == 0 { "\"{blank}\"" } else { blank }
   })
 
@@ -418,7 +418,7 @@ test "any blank cell reads as an empty one, wherever it stands" (separator: Sepa
     expected = answer_for(file_of(cells, separator))
     for edit row in cells {
       for edit cell in row {
-        if cell == "" { cell = a_few_of(blanks, edit rng) }
+        if cell == "" { cell = a_few_of(blank_chars, edit rng) }
       }
     }
 
@@ -446,9 +446,9 @@ test "spaces and invisible characters around a heading or a count change nothing
 
     // A tab is a space too, unless it's the separator.
     padding = if separator is :tab {
-      blanks
+      blank_chars
     } else if rng.below(2) == 0 {
-      blanks + "\t"
+      blank_chars + "\t"
     } else {
       "\t"
     }
@@ -481,7 +481,7 @@ test "a comma in a wrong heading isn't taken for the separator" {
 }
 
 test "inside a heading or a count, they're refused" {
-  for char in blanks.chars {
+  for char in blank_chars.chars {
     expect read("branch,mem{char}bers\nA,5") fails RosterError {
       line: 1,
       mistake: :unknown_column(_),
