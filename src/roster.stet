@@ -1,9 +1,11 @@
-// Reads the secretary's list of branches, which is CSV with a header row.
+// Turns the rows of the secretary's file into branches, or says which line is wrong.
 import csv
 import unicode
 import ./blanks { is_blank_cell, unpadded }
 import ./council { Branch, Count }
+import ./header { Table }
 import ./names { is_totals_name, key_for }
+import ./sheet { Sheet }
 
 type Column = branch | members | minimum | cap | held
 
@@ -50,20 +52,22 @@ spec fn has_no_totals(branches: [Branch]) -> Bool {
   every branch in branches { not is_totals_name(branch.name) }
 }
 
-pub fn read(text: Str) -> List<Branch> {
+pub fn read(file: Str) -> List<Branch> {
   claim if succeeds { has_no_repeats(result) and has_no_totals(result) }
 
-  read_rows(with_top_rows_emptied(text)) catch csv.ParseError(e) {
+  table = header.find_table(file, Column.all.map(column => column.name))
+  read_table(table) catch csv.ParseError(e) {
     fail RosterError { line: e.line, mistake: :not_csv(e.kind) }
   }
 }
 
-fn read_rows(text: Str) -> List<Branch> {
+fn read_table(table: Table) -> List<Branch> {
   claim if succeeds { has_no_repeats(result) and has_no_totals(result) }
 
-  var sheet = Sheet(text), branches = List<Branch>(), keys = Set<Text>()
+  var sheet = Sheet(table.text, table.separator), branches = List<Branch>(), keys = Set<Text>()
+  check_header(sheet)
   header_line = sheet.rows.line
-  while next_filled_row(edit sheet.rows) {
+  while sheet.next_row() {
     invariant every branch in branches { keys.has(key_for(branch.name)) }
 
     check_row(sheet)
@@ -80,92 +84,11 @@ fn read_rows(text: Str) -> List<Branch> {
   branches
 }
 
-// `csv.named_reader` won't do, since it refuses a row of the wrong length before its name is seen.
-type Sheet { rows: csv.Reader, headings: List<Text> }
-
-// Reads the header.
-fn Sheet.new(text: Str) -> Sheet {
-  var rows = csv.reader(text, separator_of(text))
-  if not next_filled_row(edit rows) {
+fn check_header(sheet: Sheet) {
+  if sheet.headings.is_empty() {
     fail RosterError { line: 1, mistake: :missing_column(Column.branch.name) }
   }
 
-  headings = rows.row.map(heading_in)
-  sheet = Sheet { rows, headings }
-  check_header(sheet)
-  sheet
-}
-
-// A tab comes last, since it may only be a space beside the real separator.
-const separators: [csv.Separator; 4] = [',', ';', '|', '\t']
-
-// The header decides, since blank rows and stray tabs can mislead `csv.guess_separator`.
-fn separator_of(text: Str) -> csv.Separator {
-  var best: csv.Separator? = none, most = 0
-  for separator in separators {
-    count = known_headings(text, separator)
-    if count > most {
-      best = separator
-      most = count
-    }
-  }
-
-  if best is some(separator) { return separator }
-
-  // The file will be refused, so this only affects the message.
-  filled = text.lines().filter(line => not is_blank_line(line))
-  csv.guess_separator(filled.map(without_stray_tabs).join("\n"))
-}
-
-fn known_headings(text: Str, separator: csv.Separator) -> Size {
-  var rows = csv.reader(text, separator)
-  has_header = next_filled_row(edit rows) catch _ { false }
-  if not has_header { return 0 }
-  rows.row.count(cell => Column.from_name(heading_in(cell)) is not none)
-}
-
-// A tab that's beside another separator, or at either end of the line, is only a space.
-fn without_stray_tabs(line: Str) -> Text {
-  var tidy: Text = line
-  for mark in [",", ";", "|"] {
-    tidy = tidy.split_text(mark).map(cell => unpadded(cell)).join(mark)
-  }
-
-  tidy
-}
-
-// The blank rows above the header may have any separator, so no one reader could skip them all.
-// They're left as empty lines, which a reader skips but still counts.
-fn with_top_rows_emptied(text: Str) -> Text {
-  var lines = text.split('\n').list()
-  for edit line in lines {
-    if not is_blank_line(line.trim_suffix("\r")) { break }
-    line = ""
-  }
-
-  lines.join("\n")
-}
-
-fn is_blank_line(line: Str) -> Bool {
-  separators.any(separator => {
-    var rows = csv.reader(line, separator)
-    is_filled = next_filled_row(edit rows) catch _ { true }
-    not is_filled
-  })
-}
-
-// Returns false if only rows of blanks are left.
-fn next_filled_row(edit rows: csv.Reader) -> Bool {
-  while rows.next() {
-    if not rows.row.all(is_blank_cell) { return true }
-  }
-
-  false
-}
-
-fn heading_in(cell: Str) -> Text { unpadded(cell).lower_ascii() }
-
-fn check_header(sheet: Sheet) {
   named = sheet.headings.filter(heading => heading != "")
   if Set.of(named).size < named.size { fail error_at(sheet, :not_csv(:duplicate_column)) }
 
@@ -181,10 +104,10 @@ fn check_header(sheet: Sheet) {
 
 // Refuses a row that can't be a branch.
 fn check_row(sheet: Sheet) {
-  claim if succeeds { not is_totals_name(cell_in(sheet, :branch)) }
+  claim if succeeds { not is_totals_name(name_in(sheet)) }
 
   // This comes first, since figures such as 1,500 give a totals row too many cells.
-  name = cell_in(sheet, :branch)
+  name = name_in(sheet)
   if is_totals_name(name) { fail error_at(sheet, :totals_row(name)) }
 
   if sheet.rows.row.size != sheet.headings.size {
@@ -199,34 +122,32 @@ fn check_row(sheet: Sheet) {
 }
 
 fn read_branch(sheet: Sheet) -> Branch {
-  claim if succeeds { result.name == cell_in(sheet, :branch) }
+  claim if succeeds { result.name == name_in(sheet) }
 
-  name = cell_in(sheet, :branch)
+  name = name_in(sheet)
   if is_blank_cell(name) { fail error_at(sheet, :blank_name) }
   if name.chars.any(char => char.is_unsafe_to_print()) { fail error_at(sheet, :unprintable_name) }
 
+  members =
+    count_in(sheet, :members) else fail error_at(sheet, :not_a_count(Column.members.name, ""))
   Branch {
     name,
-    members: count_in(sheet, :members),
-    minimum: count_or_zero_in(sheet, :minimum),
-    cap: if is_blank_cell(cell_in(sheet, :cap)) { none } else { count_in(sheet, :cap) },
-    held: if sheet.headings.has(Column.held.name) { count_or_zero_in(sheet, :held) } else { none },
+    members,
+    minimum: count_in(sheet, :minimum) else 0,
+    cap: count_in(sheet, :cap),
+    held: if sheet.headings.has(Column.held.name) { count_in(sheet, :held) else 0 } else { none },
   }
 }
 
-// A column that the file or the row leaves out reads as blank.
-fn cell_in(sheet: Sheet, column: Column) -> Text {
-  at = sheet.headings.find(column.name) else return ""
-  unicode.trim(sheet.rows.row.get(at) else return "")
-}
+// A name is printed as it was typed, so it only loses the spaces at either end. Unlike a count, it
+// keeps any invisible characters there, which `key_for` leaves out when names are compared.
+fn name_in(sheet: Sheet) -> Text { unicode.trim(sheet.cell(Column.branch.name)) }
 
-fn count_in(sheet: Sheet, column: Column) -> Count {
-  cell = unpadded(cell_in(sheet, column))
+// Returns none if the cell is blank.
+fn count_in(sheet: Sheet, column: Column) -> Count? {
+  cell = unpadded(sheet.cell(column.name))
+  if cell.is_empty() { return none }
   cell.parse_digits(10) else fail error_at(sheet, :not_a_count(column.name, cell))
-}
-
-fn count_or_zero_in(sheet: Sheet, column: Column) -> Count {
-  if is_blank_cell(cell_in(sheet, column)) { 0 } else { count_in(sheet, column) }
 }
 
 fn error_at(sheet: Sheet, take mistake: Mistake) -> RosterError {
