@@ -51,9 +51,9 @@ spec fn is_fair(
   b: Branch,
   b_share: Share,
 ) -> Bool {
-  last = Bid { branch: a, held: a_share.places - 1 }
-  next = Bid { branch: a, held: a_share.places }
-  rival = Bid { branch: b, held: b_share.places }
+  last = Bid { branch: a, awarded: a_share.places - 1 }
+  next = Bid { branch: a, awarded: a_share.places }
+  rival = Bid { branch: b, awarded: b_share.places }
 
   // A place is only won outright by a strictly better claim.
   is_earned = if a_share.places > a.floor() { outranks(method, rate, last, rival) }
@@ -241,10 +241,10 @@ pub proof fn size_never_hurts(allocation: Allocation, i: Size, j: Size) {
   claim at_best(allocation.shares[i]) >= at_best(allocation.shares[j])
 
   spec (method, rate) = (allocation.method, allocation.rate)
-  spec rival = Bid { branch: a, held: allocation.shares[i].places }
-  spec held = allocation.shares[j].places
+  spec rival = Bid { branch: a, awarded: allocation.shares[i].places }
+  spec awarded = allocation.shares[j].places
   if b.members > 0 {
-    turns.smaller_never_outranks(method, rate, Bid { branch: b, held: held - 1 }, rival)
-    turns.smaller_never_outranks(method, rate, Bid { branch: b, held }, rival)
+    turns.smaller_never_outranks(method, rate, Bid { branch: b, awarded: awarded - 1 }, rival)
+    turns.smaller_never_outranks(method, rate, Bid { branch: b, awarded }, rival)
   }
 }

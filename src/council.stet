@@ -21,7 +21,7 @@ pub fn Branch.protected_places(self) -> Count {
   if @members == 0 { 0 } else { @protection() }
 }
 
-// The fewest places that the branch may hold, which every method treats as its minimum.
+// The fewest places that the branch may get, which every method treats as its minimum.
 pub fn Branch.floor(self) -> Count { max(@minimum, @protected_places()) }
 
 // Whether a branch with members would lose no more than the limit, unless its cap forces that.
@@ -41,7 +41,7 @@ pub spec fn have_same_limits(a: Branch, b: Branch) -> Bool {
   a.minimum == b.minimum and a.cap == b.cap and a.protection() == b.protection()
 }
 
-// The most places that the branch may hold. Without members, it has no claim beyond its minimum.
+// The most places that the branch may get. Without members, it has no claim beyond its minimum.
 pub fn Branch.ceiling(self) -> Count {
   if @members == 0 { @minimum } else { @cap else Int.max_value() }
 }

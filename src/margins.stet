@@ -35,19 +35,19 @@ type Outcome = wins | ties | loses
 pub spec fn is_true_gain(allocation: Allocation, at: Int, margin: Margin) -> Bool {
   if not (0 <= at < allocation.shares.size) { return false }
   members = allocation.council.branches[at].members
-  held = allocation.shares[at].places
+  awarded = allocation.shares[at].places
   countable = Int.max_value() - allocation.council.branches.sum(branch => branch.members)
   is_reachable = match margin {
     :outright(gain, _) => gain > 0 and can_have(allocation.council, at, members + gain)
-    :tie_only => makes_tie(allocation, at, members + countable, held)
+    :tie_only => makes_tie(allocation, at, members + countable, awarded)
     :out_of_reach => true
   }
 
   is_reachable and every other: Allocation {
     if is_rerun(other, race_of(allocation), at) {
       added = other.council.branches[at].members - members
-      (other.shares[at].places > held) == (margin is :outright(gain, _) and added >= gain)
-        and marks_tie(margin, added, held, other.shares[at])
+      (other.shares[at].places > awarded) == (margin is :outright(gain, _) and added >= gain)
+        and marks_tie(margin, added, awarded, other.shares[at])
         and if margin is :out_of_reach {
           at_best(other.shares[at]) <= at_best(allocation.shares[at])
         }
@@ -59,38 +59,38 @@ pub spec fn is_true_gain(allocation: Allocation, at: Int, margin: Margin) -> Boo
 pub spec fn is_true_loss(allocation: Allocation, at: Int, margin: Margin) -> Bool {
   if not (0 <= at < allocation.shares.size) { return false }
   members = allocation.council.branches[at].members
-  held = at_best(allocation.shares[at]) - 1
+  awarded = at_best(allocation.shares[at]) - 1
   is_reachable = match margin {
     :outright(loss, _) => loss > 0 and can_have(allocation.council, at, members - loss)
-    :tie_only => makes_tie(allocation, at, 1, held)
+    :tie_only => makes_tie(allocation, at, 1, awarded)
     :out_of_reach => true
   }
 
   is_reachable and every other: Allocation {
     if is_rerun(other, race_of(allocation), at) {
       lost = members - other.council.branches[at].members
-      (at_best(other.shares[at]) <= held) == (margin is :outright(loss, _) and lost >= loss)
-        and marks_tie(margin, lost, held, other.shares[at])
+      (at_best(other.shares[at]) <= awarded) == (margin is :outright(loss, _) and lost >= loss)
+        and marks_tie(margin, lost, awarded, other.shares[at])
         and if margin is :out_of_reach { other.shares[at].places >= allocation.shares[at].places }
     }
   }
 }
 
 // A margin is marked just if a change of one member less leaves the branch tied for that place.
-spec fn marks_tie(margin: Margin, change: Int, held: Int, share: Share) -> Bool {
+spec fn marks_tie(margin: Margin, change: Int, awarded: Int, share: Share) -> Bool {
   if margin is :outright(members, passes_tie) and change == members - 1 {
-    passes_tie == (change > 0 and share.places == held and share.is_tied)
+    passes_tie == (change > 0 and share.places == awarded and share.is_tied)
   }
 }
 
 // Whether this many members would be accepted, and put the branch in a new tie for that place.
-spec fn makes_tie(allocation: Allocation, at: Int, members: Int, held: Int) -> Bool {
+spec fn makes_tie(allocation: Allocation, at: Int, members: Int, awarded: Int) -> Bool {
   can_have(allocation.council, at, members)
     and not allocation.shares[at].is_tied
     and every other: Allocation {
       if is_rerun(other, race_of(allocation), at)
           and other.council.branches[at].members == members {
-        other.shares[at].places == held and other.shares[at].is_tied
+        other.shares[at].places == awarded and other.shares[at].is_tied
       }
     }
 }
@@ -117,21 +117,21 @@ fn to_gain(allocation: Allocation, rivals: Rivals, at: Size) -> Margin {
   claim is_true_gain(allocation, at, result)
 
   proof gains_are_in_range(allocation, at)
-  proof first_holder_is_weakest(allocation, rivals.holders, at)
+  proof first_defender_is_weakest(allocation, rivals.defenders, at)
   branch = allocation.council.branches[at]
-  held = allocation.shares[at].places
-  if branch.cap == held { return :out_of_reach }
+  awarded = allocation.shares[at].places
+  if branch.cap == awarded { return :out_of_reach }
 
   // Only a branch with no members can be short of its protection, which comes with the first one.
-  if held < branch.protection() {
+  if awarded < branch.protection() {
     proof first_member_decides(allocation, at)
     can_join = allocation.council.with_members(at, 1) is not none
     return if can_join { :outright(1, false) } else { :out_of_reach }
   }
 
-  rival = first_other(rivals.holders, at) else return :out_of_reach
+  rival = first_other(rivals.defenders, at) else return :out_of_reach
   countable = Int.max_value() - allocation.council.members()
-  margin_to(:wins, countable, allocation, at, held, rival)
+  margin_to(:wins, countable, allocation, at, awarded, rival)
 }
 
 fn to_lose(allocation: Allocation, rivals: Rivals, at: Size) -> Margin {
@@ -141,19 +141,19 @@ fn to_lose(allocation: Allocation, rivals: Rivals, at: Size) -> Margin {
   proof losses_are_in_range(allocation, at)
   proof first_challenger_is_strongest(allocation, rivals.challengers, at)
   branch = allocation.council.branches[at]
-  held = allocation.shares[at].most() - 1
-  if held < branch.minimum { return :out_of_reach }
+  awarded = allocation.shares[at].most() - 1
+  if awarded < branch.minimum { return :out_of_reach }
 
   rival = first_other(rivals.challengers, at) else return :out_of_reach
   can_empty = allocation.council.with_members(at, 0) is not none
 
   // A protected place only goes with the last member.
-  if held < branch.protection() {
+  if awarded < branch.protection() {
     return if can_empty { :outright(branch.members, false) } else { :out_of_reach }
   }
 
   most_lost = if can_empty { branch.members } else { branch.members - 1 }
-  margin_to(:loses, most_lost, allocation, at, held, rival)
+  margin_to(:loses, most_lost, allocation, at, awarded, rival)
 }
 
 // Finds the smallest change from 1 to `limit` that's enough: a gain of members if the goal is to
@@ -164,10 +164,10 @@ fn margin_to(
   limit: Count,
   allocation: Allocation,
   at: Size,
-  held: Count,
+  awarded: Count,
   rival: Rival,
 ) -> Margin {
-  proved require goal != :ties and is_between(allocation, at, held, rival)
+  proved require goal != :ties and is_between(allocation, at, awarded, rival)
   claim if result is :outright(members, passes_tie) {
     1 <= members <= limit and not (members == 1 and passes_tie)
   }
@@ -183,11 +183,11 @@ fn margin_to(
       added = other.council.branches[at].members - allocation.council.branches[at].members
       change = if goal == :wins { added } else { -added }
       share = other.shares[at]
-      is_enough = if goal == :wins { share.places > held } else { at_best(share) <= held }
-      is_tie = share.places == held and share.is_tied
+      is_enough = if goal == :wins { share.places > awarded } else { at_best(share) <= awarded }
+      is_tie = share.places == awarded and share.is_tied
       if 0 < change <= limit {
         is_enough == (result is :outright(members, _) and change >= members)
-          and marks_tie(result, change, held, share)
+          and marks_tie(result, change, awarded, share)
           and (if result is :tie_only and change == limit { is_tie })
           and if result is :out_of_reach and is_tie { allocation.shares[at].is_tied }
       }
@@ -197,14 +197,14 @@ fn margin_to(
   now = allocation.council.branches[at].members
   step = if goal == :wins { 1 } else { -1 }
   if limit == 0 { return :out_of_reach }
-  at_limit = outcome(allocation, at, now + step * limit, held, rival)
+  at_limit = outcome(allocation, at, now + step * limit, awarded, rival)
   if at_limit == :ties and not allocation.shares[at].is_tied { return :tie_only }
   if at_limit != goal { return :out_of_reach }
 
   var too_small = 0, enough = limit, passes_tie = false
   while enough - too_small > 1 {
     invariant 0 <= too_small < enough <= limit
-    invariant always_holds(allocation, at, now + step * enough, held, goal)
+    invariant always_holds(allocation, at, now + step * enough, awarded, goal)
     invariant if too_small == 0 {
       not passes_tie
     } else {
@@ -212,13 +212,13 @@ fn margin_to(
         allocation,
         at,
         now + step * too_small,
-        held,
+        awarded,
         if passes_tie { :ties } else if goal == :wins { :loses } else { :wins },
       )
     }
 
     change = too_small + min(too_small + 1, (enough - too_small) / 2)
-    found = outcome(allocation, at, now + step * change, held, rival)
+    found = outcome(allocation, at, now + step * change, awarded, rival)
     if found == goal {
       enough = change
     } else {
@@ -230,18 +230,24 @@ fn margin_to(
   :outright(enough, passes_tie)
 }
 
-// Whether the branch may compete for the place after its first `held`.
-spec fn is_at_stake(branches: [Branch], at: Int, held: Int) -> Bool {
-  0 <= at < branches.size and branches[at].floor() <= held < branches[at].ceiling()
+// Whether the branch may compete for the place after its first `awarded`.
+spec fn is_at_stake(branches: [Branch], at: Int, awarded: Int) -> Bool {
+  0 <= at < branches.size and branches[at].floor() <= awarded < branches[at].ceiling()
 }
 
 // Whether `other` agrees with the outcome that was found for this many members. With more the
 // branch does at least as well for that place, and with fewer it does no better.
-spec fn bears_out(other: Allocation, at: Int, members: Int, held: Int, outcome: Outcome) -> Bool {
+spec fn bears_out(
+  other: Allocation,
+  at: Int,
+  members: Int,
+  awarded: Int,
+  outcome: Outcome,
+) -> Bool {
   if not (0 <= at < other.shares.size) { return false }
   added = other.council.branches[at].members - members
-  has_won = other.shares[at].places > held
-  has_lost = at_best(other.shares[at]) <= held
+  has_won = other.shares[at].places > awarded
+  has_lost = at_best(other.shares[at]) <= awarded
   match outcome {
     :wins => if added >= 0 { has_won }
     :ties => (if added >= 0 { not has_lost }) and (if added <= 0 { not has_won })
@@ -253,19 +259,25 @@ spec fn always_holds(
   allocation: Allocation,
   at: Int,
   members: Int,
-  held: Int,
+  awarded: Int,
   outcome: Outcome,
 ) -> Bool {
   every other: Allocation {
-    if is_rerun(other, race_of(allocation), at) { bears_out(other, at, members, held, outcome) }
+    if is_rerun(other, race_of(allocation), at) { bears_out(other, at, members, awarded, outcome) }
   }
 }
 
-// How the branch would fare for the place after its first `held`, if it had this many members.
-fn outcome(allocation: Allocation, at: Size, members: Count, held: Count, rival: Rival) -> Outcome {
+// How the branch would fare for the place after its first `awarded`, if it had this many members.
+fn outcome(
+  allocation: Allocation,
+  at: Size,
+  members: Count,
+  awarded: Count,
+  rival: Rival,
+) -> Outcome {
   claim every other: Allocation {
-    if is_between(allocation, at, held, rival) and is_rerun(other, race_of(allocation), at) {
-      bears_out(other, at, members, held, result)
+    if is_between(allocation, at, awarded, rival) and is_rerun(other, race_of(allocation), at) {
+      bears_out(other, at, members, awarded, result)
     }
   } by {
     if members > 0 {
@@ -273,12 +285,12 @@ fn outcome(allocation: Allocation, at: Size, members: Count, held: Count, rival:
       place_is_at_stake(
         allocation,
         at,
-        held,
+        awarded,
         rival,
         allocation.council.branches.with_item_at(at, branch),
       )
       if allocation.method != :largest_remainder {
-        rival_decides(allocation, at, branch, held, rival, result, other)
+        rival_decides(allocation, at, branch, awarded, rival, result, other)
       }
     }
   }
@@ -286,28 +298,28 @@ fn outcome(allocation: Allocation, at: Size, members: Count, held: Count, rival:
   if members == 0 { return :loses }
   if allocation.method == :largest_remainder {
     changed = allocation.council.with_members(at, members) else panic("the search stays in range")
-    return outcome_by_remainders(changed, Rate.of(changed), at, held)
+    return outcome_by_remainders(changed, Rate.of(changed), at, awarded)
   }
 
   // Under a divisor method the others' turns don't move, so only the nearest rival matters.
   branch = Branch { ..allocation.council.branches[at], members }
-  order = Turn.of(allocation.method, allocation.rate, branch, held).compare(rival.turn)
+  order = Turn.of(allocation.method, allocation.rate, branch, awarded).compare(rival.turn)
   if order < 0 { :wins } else if order == 0 { :ties } else { :loses }
 }
 
 // One branch's members move everyone's quotas, so all the remainders have to be counted again.
-fn outcome_by_remainders(council: Council, rate: Rate, at: Size, held: Count) -> Outcome {
+fn outcome_by_remainders(council: Council, rate: Rate, at: Size, awarded: Count) -> Outcome {
   proved require quotas_add_up(council, rate)
   claim every other: Allocation {
-    if is_at_stake(council.branches, at, held)
+    if is_at_stake(council.branches, at, awarded)
         and is_rerun(other, remainder_race(council, rate), at) {
-      bears_out(other, at, council.branches[at].members, held, result)
+      bears_out(other, at, council.branches[at].members, awarded, result)
     }
   } by {
-    remainders_decide(council, rate, at, held, result, other)
+    remainders_decide(council, rate, at, awarded, result, other)
   }
 
-  own = rate.quota(council.branches[at]) - rate.scaled(held)
+  own = rate.quota(council.branches[at]) - rate.scaled(awarded)
   if own <= 0 { return :loses }
   if own >= rate.members { return :wins }
 
@@ -319,29 +331,29 @@ fn outcome_by_remainders(council: Council, rate: Rate, at: Size, held: Count) ->
   if remainders.count(remainder => remainder > own) < spare_places { :ties } else { :loses }
 }
 
-// A branch's turn for the place after its first `held`.
-data Rival { at: Size, held: Count, turn: Turn }
+// A branch's turn for the place after its first `awarded`.
+data Rival { at: Size, awarded: Count, turn: Turn }
 
-fn Rival.of(allocation: Allocation, at: Size, held: Count) -> Rival {
+fn Rival.of(allocation: Allocation, at: Size, awarded: Count) -> Rival {
   branch = allocation.council.branches[at]
-  Rival { at, held, turn: Turn.of(allocation.method, allocation.rate, branch, held) }
+  Rival { at, awarded, turn: Turn.of(allocation.method, allocation.rate, branch, awarded) }
 }
 
 // A tied branch is in both lists, with its turn for the tied place.
 data Rivals {
-  holders: List<Rival>,      // those with a place that they could lose, weakest first
+  defenders: List<Rival>,    // those with a place that they could lose, weakest first
   challengers: List<Rival>,  // those with room for another place, strongest first
 }
 
 fn Rivals.of(allocation: Allocation) -> Rivals {
   claim are_rivals(allocation, result)
 
-  var holders = List<Rival>(), challengers = List<Rival>()
+  var defenders = List<Rival>(), challengers = List<Rival>()
   for at, branch in allocation.council.branches {
-    invariant every rival in holders { is_holder(allocation, rival) }
+    invariant every rival in defenders { is_defender(allocation, rival) }
     invariant every rival in challengers { is_challenger(allocation, rival) }
     invariant every i in 0..at {
-      if can_lose(allocation, i) { holders.any(rival => rival.at == i) }
+      if can_lose(allocation, i) { defenders.any(rival => rival.at == i) }
     }
 
     invariant every i in 0..at {
@@ -349,11 +361,11 @@ fn Rivals.of(allocation: Allocation) -> Rivals {
     }
 
     share = allocation.shares[at]
-    if share.most() > branch.floor() { holders.push(Rival.of(allocation, at, share.most() - 1)) }
+    if share.most() > branch.floor() { defenders.push(Rival.of(allocation, at, share.most() - 1)) }
     if share.places < branch.ceiling() { challengers.push(Rival.of(allocation, at, share.places)) }
   }
 
-  Rivals { holders: in_turn(holders).reversed(), challengers: in_turn(challengers) }
+  Rivals { defenders: in_turn(defenders).reversed(), challengers: in_turn(challengers) }
 }
 
 fn in_turn(take rivals: List<Rival>) -> List<Rival> {

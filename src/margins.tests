@@ -20,7 +20,7 @@ test "one member settles a tie either way" {
   expect margins(each(Method.all), Council(3, unlimited([9, 9]))) == [settled, settled]
 }
 
-test "a branch that's held by a limit, or has no rival, has no margin" {
+test "a branch that's pinned by a limit, or has no rival, has no margin" {
   method = each(Method.all)
   fixed = Margins { to_gain: :out_of_reach, to_lose: :out_of_reach }
   pinned = Branch { name: "B", members: 50, minimum: 2, cap: 2 }

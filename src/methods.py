@@ -12,10 +12,10 @@ from stet import Method, Share
 # A divisor method awards each place to the highest membership / divisor, which is the lowest
 # divisor / membership. Huntington-Hill's divisor is a square root, so its turns are squared.
 DIVISOR_TURNS = {
-    Method.dhondt: lambda members, held: Fraction(held + 1, members),
-    Method.sainte_lague: lambda members, held: Fraction(2 * held + 1, members),
-    Method.huntington_hill: lambda members, held: Fraction(held * (held + 1), members**2),
-    Method.adams: lambda members, held: Fraction(held, members),
+    Method.dhondt: lambda members, awarded: Fraction(awarded + 1, members),
+    Method.sainte_lague: lambda members, awarded: Fraction(2 * awarded + 1, members),
+    Method.huntington_hill: lambda members, awarded: Fraction(awarded * (awarded + 1), members**2),
+    Method.adams: lambda members, awarded: Fraction(awarded, members),
 }
 
 
@@ -27,14 +27,14 @@ def apportion(method, size, branches):
 
 def by_largest_remainder(size, branches):
     exact = quotas(size, branches)
-    return award(size, branches, [floor(quota) for quota in exact], lambda at, held: held - exact[at])
+    return award(size, branches, [floor(quota) for quota in exact], lambda at, awarded: awarded - exact[at])
 
 
 def by_divisors(divisor_turn, size, branches):
-    def turn(at, held):
+    def turn(at, awarded):
         members = branches[at].members
         # A divisor of 0 comes before all the others, and then the larger branch goes first.
-        return divisor_turn(members, held) or Fraction(-members)
+        return divisor_turn(members, awarded) or Fraction(-members)
 
     return award(size, branches, head_start(size, branches), turn)
 
@@ -88,14 +88,14 @@ def quotas(size, branches):
 
 def award(size, branches, start, turn):
     """Awards what's left after `start`. Branches with equal turns win together, or else they tie."""
-    held = list(start)
-    left = size - sum(held)
+    awarded = list(start)
+    left = size - sum(awarded)
     tied = set()
 
     def has_room(at):
-        return held[at] < ceiling(branches[at], size)
+        return awarded[at] < ceiling(branches[at], size)
 
-    waiting = [(turn(at, held[at]), at) for at in range(len(branches)) if has_room(at)]
+    waiting = [(turn(at, awarded[at]), at) for at in range(len(branches)) if has_room(at)]
     heapify(waiting)
     while left > 0:
         earliest, level = waiting[0][0], []
@@ -107,8 +107,8 @@ def award(size, branches, start, turn):
 
         left -= len(level)
         for at in level:
-            held[at] += 1
+            awarded[at] += 1
             if has_room(at):
-                heappush(waiting, (turn(at, held[at]), at))
+                heappush(waiting, (turn(at, awarded[at]), at))
 
-    return [Share(places, at in tied) for at, places in enumerate(held)]
+    return [Share(places, at in tied) for at, places in enumerate(awarded)]

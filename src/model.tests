@@ -54,15 +54,16 @@ pub fn possible_outcomes(method: Method, size: Int, typed: [Branch]) -> List<Lis
   var outcomes: List<List<Int>> = [branches.map(branch => Int(branch.minimum))]
   for _ in branches.sum(branch => branch.minimum)..size {
     var next = Set<List<Int>>()
-    for held in outcomes {
+    for awarded in outcomes {
       priorities =
-        List.filled_by(held.size, at => priority(method, branches[at], quotas[at], held[at]))
-      open = List.filled_by(held.size, at => at).filter(at => held[at] < most(branches[at], size))
+        List.filled_by(awarded.size, at => priority(method, branches[at], quotas[at], awarded[at]))
+      open =
+        List.filled_by(awarded.size, at => at).filter(at => awarded[at] < most(branches[at], size))
       for at in open {
         if open.any(other => is_above(priorities[other], priorities[at])) { continue }
-        var awarded = copy held
-        awarded[at] += 1
-        next.add(awarded)
+        var won = copy awarded
+        won[at] += 1
+        next.add(won)
       }
     }
 
@@ -106,14 +107,14 @@ fn is_above(a: Fraction, b: Fraction) -> Bool {
   if a.bottom == 0 and b.bottom == 0 { a.top > b.top } else { a.top * b.bottom > b.top * a.bottom }
 }
 
-fn priority(method: Method, branch: Branch, quota: Fraction, held: Int) -> Fraction {
+fn priority(method: Method, branch: Branch, quota: Fraction, awarded: Int) -> Fraction {
   members = branch.members
   match method {
-    :largest_remainder => Fraction { top: quota.top - held * quota.bottom, bottom: quota.bottom }
-    :dhondt => Fraction { top: members, bottom: held + 1 }
-    :sainte_lague => Fraction { top: 2 * members, bottom: 2 * held + 1 }
-    :huntington_hill => Fraction { top: members * members, bottom: held * (held + 1) }
-    :adams => Fraction { top: members, bottom: held }
+    :largest_remainder => Fraction { top: quota.top - awarded * quota.bottom, bottom: quota.bottom }
+    :dhondt => Fraction { top: members, bottom: awarded + 1 }
+    :sainte_lague => Fraction { top: 2 * members, bottom: 2 * awarded + 1 }
+    :huntington_hill => Fraction { top: members * members, bottom: awarded * (awarded + 1) }
+    :adams => Fraction { top: members, bottom: awarded }
   }
 }
 

@@ -59,17 +59,17 @@ proof fn does_no_worse(a: Allocation, b: Allocation, i: Size, j: Size) {
   }
 }
 
-proof fn stays_ahead(allocation: Allocation, branches: [Branch], i: Int, j: Int, held: Int) {
+proof fn stays_ahead(allocation: Allocation, branches: [Branch], i: Int, j: Int, awarded: Int) {
   require is_permutation(allocation.council.branches, branches)
   require 0 <= i < allocation.shares.size and 0 <= j < branches.size
   require allocation.council.branches[i] == branches[j]
-  require branches[j].floor() <= held < at_best(allocation.shares[i])
+  require branches[j].floor() <= awarded < at_best(allocation.shares[i])
 
   spec race = Race { ..race_of(allocation), branches }
   spec certain = reordered(allocation, branches)
-  spec strictly = held < allocation.shares[i].places
+  spec strictly = awarded < allocation.shares[i].places
 
-  claim is_ahead(race, j, certain.with_item_at(j, held), strictly)
+  claim is_ahead(race, j, certain.with_item_at(j, awarded), strictly)
 
   standings.within_limits(allocation, i)
   alike_fare_alike(allocation)
@@ -79,11 +79,16 @@ proof fn stays_ahead(allocation: Allocation, branches: [Branch], i: Int, j: Int,
   prove every k, branch in branches {
     certain[k] >= branch.floor()
       and if certain[k] < branch.ceiling() {
-        leads(race, Bid { branch: branches[j], held }, Bid { branch, held: certain[k] }, strictly)
+        leads(
+          race,
+          Bid { branch: branches[j], awarded },
+          Bid { branch, awarded: certain[k] },
+          strictly,
+        )
       }
   } by {
     if allocation.council.branches.find(branch) is some(at) and certain[k] < branch.ceiling() {
-      standings.winners_lead(allocation, i, held, at, certain[k])
+      standings.winners_lead(allocation, i, awarded, at, certain[k])
     }
   }
 }

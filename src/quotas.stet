@@ -37,9 +37,9 @@ pub fn Rate.of(council: Council) -> Rate {
   rate
 }
 
-// Shares the places in proportion, and then holds at their limits either the branches that fall
+// Shares the places in proportion, and then pins at their limits either the branches that fall
 // short or those that go over, and tries again with the rest. Only the side with the larger error
-// is safe to hold, since the rate then moves further that way (Bitran and Hax, 1981).
+// is safe to pin, since the rate then moves further that way (Bitran and Hax, 1981).
 fn find_rate(council: Council) -> Rate {
   branches = council.branches
   var free = List.filled_by(branches.size, at => at), places = council.size
@@ -54,9 +54,9 @@ fn find_rate(council: Council) -> Rate {
     free.retain(at => {
       branch = branches[at]
       limit = if adjustment > 0 { branch.floor() } else { branch.ceiling() }
-      is_held = (rate.scaled(limit) - rate.proportional(branch)).sign() == adjustment.sign()
-      if is_held { places -= limit }
-      not is_held
+      is_pinned = (rate.scaled(limit) - rate.proportional(branch)).sign() == adjustment.sign()
+      if is_pinned { places -= limit }
+      not is_pinned
     })
   }
 }

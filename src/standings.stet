@@ -43,37 +43,37 @@ pub spec fn leads(race: Race, a: Bid, b: Bid, strictly: Bool) -> Bool {
   }
 }
 
-// If the branches held these places, there would be one to spare, and the branch at `at` would lead
-// everyone who could take it.
-pub spec fn is_ahead(race: Race, at: Int, held: [Int], strictly: Bool) -> Bool {
-  if held.size != race.branches.size or not (0 <= at < held.size) { return false }
-  own = Bid { branch: race.branches[at], held: held[at] }
-  held.sum() < race.size
+// If the branches were awarded these places, there would be one to spare, and the branch at `at`
+// would lead everyone who could take it.
+pub spec fn is_ahead(race: Race, at: Int, awarded: [Int], strictly: Bool) -> Bool {
+  if awarded.size != race.branches.size or not (0 <= at < awarded.size) { return false }
+  own = Bid { branch: race.branches[at], awarded: awarded[at] }
+  awarded.sum() < race.size
     and is_real(own)
-    and own.held < own.branch.ceiling()
+    and own.awarded < own.branch.ceiling()
     and every i, branch in race.branches {
       if i != at {
-        held[i] >= branch.floor()
-          and if held[i] < branch.ceiling() {
-            leads(race, own, Bid { branch, held: held[i] }, strictly)
+        awarded[i] >= branch.floor()
+          and if awarded[i] < branch.ceiling() {
+            leads(race, own, Bid { branch, awarded: awarded[i] }, strictly)
           }
       }
     }
 }
 
-// If the branches held these places, the council would be full, and everyone who could give one up
-// would lead the branch at `at`.
-pub spec fn is_behind(race: Race, at: Int, held: [Int], strictly: Bool) -> Bool {
-  if held.size != race.branches.size or not (0 <= at < held.size) { return false }
-  own = Bid { branch: race.branches[at], held: held[at] }
-  held.sum() >= race.size
+// If the branches were awarded these places, the council would be full, and everyone who could give
+// one up would lead the branch at `at`.
+pub spec fn is_behind(race: Race, at: Int, awarded: [Int], strictly: Bool) -> Bool {
+  if awarded.size != race.branches.size or not (0 <= at < awarded.size) { return false }
+  own = Bid { branch: race.branches[at], awarded: awarded[at] }
+  awarded.sum() >= race.size
     and is_real(own)
-    and own.held >= own.branch.floor()
+    and own.awarded >= own.branch.floor()
     and every i, branch in race.branches {
       if i != at {
-        held[i] <= branch.ceiling()
-          and if held[i] > branch.floor() {
-            leads(race, Bid { branch, held: held[i] - 1 }, own, strictly)
+        awarded[i] <= branch.ceiling()
+          and if awarded[i] > branch.floor() {
+            leads(race, Bid { branch, awarded: awarded[i] - 1 }, own, strictly)
           }
       }
     }
@@ -116,94 +116,101 @@ pub proof fn within_limits(allocation: Allocation, at: Int) {
   claim possible_places(allocation).sum() >= allocation.council.size
 }
 
-// The claim to any place that's held or tied for leads the claim to any that wasn't won outright.
+// The claim to any place that's won or tied for leads the claim to any that wasn't won outright.
 // They're only level if both places are in the tie.
-pub proof fn winners_lead(allocation: Allocation, i: Int, i_held: Int, j: Int, j_held: Int) {
+pub proof fn winners_lead(allocation: Allocation, i: Int, i_awarded: Int, j: Int, j_awarded: Int) {
   require 0 <= i < allocation.shares.size and 0 <= j < allocation.shares.size
 
-  spec winner = Bid { branch: allocation.council.branches[i], held: i_held }
-  spec loser = Bid { branch: allocation.council.branches[j], held: j_held }
+  spec winner = Bid { branch: allocation.council.branches[i], awarded: i_awarded }
+  spec loser = Bid { branch: allocation.council.branches[j], awarded: j_awarded }
   spec (i_share, j_share) = (allocation.shares[i], allocation.shares[j])
   spec (method, rate) = (allocation.method, allocation.rate)
 
-  require winner.branch.floor() <= i_held < at_best(i_share)
-  require j_share.places <= j_held < loser.branch.ceiling()
+  require winner.branch.floor() <= i_awarded < at_best(i_share)
+  require j_share.places <= j_awarded < loser.branch.ceiling()
 
   claim is_real(winner) and is_real(loser)
   claim not outranks(method, rate, loser, winner)
   claim outranks(method, rate, winner, loser)
-    == (i_held < i_share.places or j_held >= at_best(j_share))
+    == (i_awarded < i_share.places or j_awarded >= at_best(j_share))
 
   within_limits(allocation, i)
-  spec last = Bid { ..winner, held: max(i_held, i_share.places - 1) }
-  spec next = Bid { ..loser, held: j_share.places }
+  spec last = Bid { ..winner, awarded: max(i_awarded, i_share.places - 1) }
+  spec next = Bid { ..loser, awarded: j_share.places }
   turns.ranks_in_order(method, rate, last, winner, next)
 
   // The winner's earlier places rank higher still, and the loser's later ones lower.
-  if i_held < last.held { turns.later_places_rank_lower(method, rate, winner, last) }
-  if next.held < j_held { turns.later_places_rank_lower(method, rate, next, loser) }
+  if i_awarded < last.awarded { turns.later_places_rank_lower(method, rate, winner, last) }
+  if next.awarded < j_awarded { turns.later_places_rank_lower(method, rate, next, loser) }
   turns.ranks_in_order(method, rate, next, winner, loser)
 }
 
 // A branch that's ahead gets the place, or at least ties for it, with those members or any more.
-pub proof fn ahead_wins(race: Race, at: Int, held: [Int], strictly: Bool, other: Allocation) {
-  require is_sound(race) and is_ahead(race, at, held, strictly) and is_rerun(other, race, at)
+pub proof fn ahead_wins(race: Race, at: Int, awarded: [Int], strictly: Bool, other: Allocation) {
+  require is_sound(race) and is_ahead(race, at, awarded, strictly) and is_rerun(other, race, at)
   require other.council.branches[at].members >= race.branches[at].members
 
   spec share = other.shares[at]
 
-  claim held[at] < if strictly { share.places } else { at_best(share) }
+  claim awarded[at] < if strictly { share.places } else { at_best(share) }
 
-  if held[at] >= (if strictly { share.places } else { at_best(share) }) {
+  if awarded[at] >= (if strictly { share.places } else { at_best(share) }) {
     spec possible = possible_places(other)
-    spec own = Bid { branch: other.council.branches[at], held: held[at] }
-    prove own.held < own.branch.ceiling()
-    prove every i in 0..held.size { i == at or possible[i] <= held[i] } by {
-      if i != at and possible[i] > held[i] {
+    spec own = Bid { branch: other.council.branches[at], awarded: awarded[at] }
+    prove own.awarded < own.branch.ceiling()
+    prove every i in 0..awarded.size { i == at or possible[i] <= awarded[i] } by {
+      if i != at and possible[i] > awarded[i] {
         within_limits(other, i)
-        winners_lead(other, i, held[i], at, held[at])
-        growth_keeps_rank(race, race_of(other), at, held[at], i, held[i])
+        winners_lead(other, i, awarded[i], at, awarded[at])
+        growth_keeps_rank(race, race_of(other), at, awarded[at], i, awarded[i])
       }
     }
 
-    totals.compare_others(possible, held, at)
+    totals.compare_others(possible, awarded, at)
     within_limits(other, at)
   }
 }
 
 // A branch that's behind misses the place, or at best ties for it, with those members or any fewer.
-pub proof fn behind_loses(race: Race, at: Int, held: [Int], strictly: Bool, other: Allocation) {
-  require is_sound(race) and is_behind(race, at, held, strictly) and is_rerun(other, race, at)
+pub proof fn behind_loses(race: Race, at: Int, awarded: [Int], strictly: Bool, other: Allocation) {
+  require is_sound(race) and is_behind(race, at, awarded, strictly) and is_rerun(other, race, at)
   require other.council.branches[at].members <= race.branches[at].members
 
   spec share = other.shares[at]
 
-  claim held[at] >= if strictly { at_best(share) } else { share.places }
+  claim awarded[at] >= if strictly { at_best(share) } else { share.places }
 
-  if held[at] < (if strictly { at_best(share) } else { share.places }) {
+  if awarded[at] < (if strictly { at_best(share) } else { share.places }) {
     spec certain = certain_places(other)
-    prove every i in 0..held.size { i == at or held[i] <= certain[i] } by {
-      if i != at and held[i] > certain[i] {
+    prove every i in 0..awarded.size { i == at or awarded[i] <= certain[i] } by {
+      if i != at and awarded[i] > certain[i] {
         within_limits(other, i)
-        winners_lead(other, at, held[at], i, held[i] - 1)
-        growth_keeps_rank(race_of(other), race, at, held[at], i, held[i] - 1)
+        winners_lead(other, at, awarded[at], i, awarded[i] - 1)
+        growth_keeps_rank(race_of(other), race, at, awarded[at], i, awarded[i] - 1)
       }
     }
 
-    totals.compare_others(held, certain, at)
+    totals.compare_others(awarded, certain, at)
     within_limits(other, at)
   }
 }
 
-proof fn growth_keeps_rank(before: Race, after: Race, at: Int, held: Int, i: Int, i_held: Int) {
+proof fn growth_keeps_rank(
+  before: Race,
+  after: Race,
+  at: Int,
+  awarded: Int,
+  i: Int,
+  i_awarded: Int,
+) {
   require is_sound(before) and is_sound(after)
   require before.method == after.method and before.size == after.size
   require differ_only_in_members(before.branches, after.branches, at)
   require 0 <= i < before.branches.size and i != at
 
-  spec own = Bid { branch: before.branches[at], held }
-  spec grown = Bid { branch: after.branches[at], held }
-  spec rival = Bid { branch: before.branches[i], held: i_held }
+  spec own = Bid { branch: before.branches[at], awarded }
+  spec grown = Bid { branch: after.branches[at], awarded }
+  spec rival = Bid { branch: before.branches[i], awarded: i_awarded }
 
   require is_real(own) and is_real(rival) and own.branch.members <= grown.branch.members
 
@@ -229,42 +236,42 @@ pub proof fn members_never_hurt(before: Allocation, after: Allocation, at: Size)
 
   spec (race, share) = (race_of(before), before.shares[at])
   if share.places > race.branches[at].floor() {
-    spec held = certain_places(before).with_item_at(at, share.places - 1)
+    spec awarded = certain_places(before).with_item_at(at, share.places - 1)
 
     // It was ahead for its last place, so it still wins that.
-    holder_is_ahead(before, at, share.places - 1)
-    ahead_wins(race, at, held, true, after)
+    defender_is_ahead(before, at, share.places - 1)
+    ahead_wins(race, at, awarded, true, after)
   }
 
   if share.is_tied {
-    spec held = certain_places(before).with_item_at(at, share.places)
-    holder_is_ahead(before, at, share.places)
+    spec awarded = certain_places(before).with_item_at(at, share.places)
+    defender_is_ahead(before, at, share.places)
 
     // Being level with the rest keeps it in the tie, at least.
-    ahead_wins(race, at, held, false, after)
+    ahead_wins(race, at, awarded, false, after)
   }
 }
 
-proof fn holder_is_ahead(allocation: Allocation, at: Int, held: Int) {
+proof fn defender_is_ahead(allocation: Allocation, at: Int, awarded: Int) {
   require 0 <= at < allocation.shares.size
-  require allocation.council.branches[at].floor() <= held < at_best(allocation.shares[at])
+  require allocation.council.branches[at].floor() <= awarded < at_best(allocation.shares[at])
 
   spec (race, certain) = (race_of(allocation), certain_places(allocation))
-  spec strictly = held < allocation.shares[at].places
+  spec strictly = awarded < allocation.shares[at].places
 
-  claim is_ahead(race, at, certain.with_item_at(at, held), strictly)
+  claim is_ahead(race, at, certain.with_item_at(at, awarded), strictly)
 
   within_limits(allocation, at)
   prove every i, branch in race.branches {
     if certain[i] < branch.ceiling() {
       leads(
         race,
-        Bid { branch: race.branches[at], held },
-        Bid { branch, held: certain[i] },
+        Bid { branch: race.branches[at], awarded },
+        Bid { branch, awarded: certain[i] },
         strictly,
       )
     }
   } by {
-    winners_lead(allocation, at, held, i, certain[i])
+    winners_lead(allocation, at, awarded, i, certain[i])
   }
 }

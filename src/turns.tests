@@ -1,4 +1,4 @@
-// Compares two branches that have no limits, each given as (members, places held).
+// Compares two branches that have no limits, each given as (members, places awarded).
 fn compare(method: Method, a: (Count, Count), b: (Count, Count)) -> Int {
   rate = Rate { places: 1, members: 10 }
   first = Turn.of(method, rate, Branch { name: "A", members: a.0 }, a.1)

@@ -75,17 +75,17 @@ proof fn rounding_decides(
   council: Council,
   rate: Rate,
   at: Int,
-  held: Int,
+  awarded: Int,
   cutoff: Int,
   strictly: Bool,
 ) {
-  require 1 <= cutoff <= rate.members and is_at_stake(council.branches, at, held)
+  require 1 <= cutoff <= rate.members and is_at_stake(council.branches, at, awarded)
 
   spec race = remainder_race(council, rate)
-  spec own = exact_quota(council.branches[at], rate) - held * rate.members
+  spec own = exact_quota(council.branches[at], rate) - awarded * rate.members
   spec places = rounded(council, rate, cutoff)
-  spec others = places.with_item_at(at, held)
-  spec is_spare = places.sum() - places[at] + held < council.size
+  spec others = places.with_item_at(at, awarded)
+  spec is_spare = places.sum() - places[at] + awarded < council.size
 
   claim if is_spare and own >= cutoff - Int(not strictly) { is_ahead(race, at, others, strictly) }
   claim if not is_spare and own <= cutoff - Int(strictly) { is_behind(race, at, others, strictly) }
@@ -95,14 +95,14 @@ proof fn remainders_decide(
   council: Council,
   rate: Rate,
   at: Int,
-  held: Int,
+  awarded: Int,
   outcome: Outcome,
   other: Allocation,
 ) {
-  require quotas_add_up(council, rate) and is_at_stake(council.branches, at, held)
+  require quotas_add_up(council, rate) and is_at_stake(council.branches, at, awarded)
 
   spec race = remainder_race(council, rate)
-  spec own = exact_quota(council.branches[at], rate) - held * rate.members
+  spec own = exact_quota(council.branches[at], rate) - awarded * rate.members
   spec remainders = remainders_of(council, rate)
   spec spare_places = remainders.sum() / rate.members
   spec level_or_above = remainders.count(remainder => remainder >= own)
@@ -115,7 +115,7 @@ proof fn remainders_decide(
     :loses => own <= 0 or (own < rate.members and above >= spare_places)
   }
 
-  claim bears_out(other, at, council.branches[at].members, held, outcome)
+  claim bears_out(other, at, council.branches[at].members, awarded, outcome)
 
   // A remainder that's level with the branch's own is rounded up at `low`, and down at `high`.
   spec low = min(max(own, 1), rate.members)
@@ -126,42 +126,43 @@ proof fn remainders_decide(
   rounding_fits(council.branches[at], rate, high)
   spec (generous, strict) = (rounded(council, rate, low), rounded(council, rate, high))
   prove if own <= 0 {
-    strict[at] <= held and generous[at] <= held and strict.sum() >= council.size
+    strict[at] <= awarded and generous[at] <= awarded and strict.sum() >= council.size
   }
 
-  prove if own >= rate.members { generous[at] > held and generous.sum() <= council.size }
-  prove if 0 < own < rate.members { generous[at] == held + 1 and strict[at] == held }
+  prove if own >= rate.members { generous[at] > awarded and generous.sum() <= council.size }
+  prove if 0 < own < rate.members { generous[at] == awarded + 1 and strict[at] == awarded }
   prove remainders.count(remainder => remainder > own)
     == remainders.count(remainder => remainder >= own + 1)
-  rounding_decides(council, rate, at, held, low, outcome == :wins)
-  rounding_decides(council, rate, at, held, high, outcome == :loses)
+  rounding_decides(council, rate, at, awarded, low, outcome == :wins)
+  rounding_decides(council, rate, at, awarded, high, outcome == :loses)
   standing_decides(
     race,
     at,
-    held,
-    (if outcome == :wins { generous } else { strict }).with_item_at(at, held),
-    (if outcome == :loses { strict } else { generous }).with_item_at(at, held),
+    awarded,
+    (if outcome == :wins { generous } else { strict }).with_item_at(at, awarded),
+    (if outcome == :loses { strict } else { generous }).with_item_at(at, awarded),
     outcome,
     other,
   )
 }
 
-// `ahead` and `behind` are what the others hold in each argument. A tie takes both.
+// `ahead` and `behind` are what the others get in each argument. A tie takes both.
 proof fn standing_decides(
   race: Race,
   at: Int,
-  held: Int,
+  awarded: Int,
   ahead: [Int],
   behind: [Int],
   outcome: Outcome,
   other: Allocation,
 ) {
   require is_sound(race) and is_rerun(other, race, at)
-  require outcome == :loses or (is_ahead(race, at, ahead, outcome == :wins) and ahead[at] == held)
+  require outcome == :loses
+    or (is_ahead(race, at, ahead, outcome == :wins) and ahead[at] == awarded)
   require outcome == :wins
-    or (is_behind(race, at, behind, outcome == :loses) and behind[at] == held)
+    or (is_behind(race, at, behind, outcome == :loses) and behind[at] == awarded)
 
-  claim bears_out(other, at, race.branches[at].members, held, outcome)
+  claim bears_out(other, at, race.branches[at].members, awarded, outcome)
 
   spec added = other.council.branches[at].members - race.branches[at].members
   if added >= 0 and outcome != :loses {

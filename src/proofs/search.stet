@@ -8,13 +8,13 @@ proof fn gains_are_in_range(allocation: Allocation, at: Size) {
   require at < allocation.shares.size
 
   spec branches = allocation.council.branches
-  spec has_holder = any i in 0..branches.size { i != at and can_lose(allocation, i) }
+  spec has_defender = any i in 0..branches.size { i != at and can_lose(allocation, i) }
 
   claim every other: Allocation {
     if is_rerun(other, race_of(allocation), at) {
       added = other.council.branches[at].members - branches[at].members
       added <= Int.max_value() - branches.sum(branch => branch.members)
-        and if is_better(other.shares[at], allocation.shares[at]) { added > 0 and has_holder }
+        and if is_better(other.shares[at], allocation.shares[at]) { added > 0 and has_defender }
     }
   } by {
     prove other.council.branches == branches.with_item_at(at, other.council.branches[at])
@@ -22,7 +22,7 @@ proof fn gains_are_in_range(allocation: Allocation, at: Size) {
       standings.members_never_hurt(other, allocation, at)
     }
 
-    if not has_holder {
+    if not has_defender {
       totals.compare_others(
         standings.possible_places(allocation),
         standings.certain_places(other),
