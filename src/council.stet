@@ -7,14 +7,14 @@ pub data Branch {
   members: Count,
   minimum: Count = 0,
   cap: Count? = none,
-  held: Count? = none,      // its places in the sitting council, if the file has that column
+  held: Count = 0,          // its places in the sitting council
   max_loss: Count? = none,  // how many of those it may lose
 }
 
 // The places that the limit on losses keeps for the branch whenever it has members.
 pub fn Branch.protection(self) -> Count {
-  (some(held), some(max_loss)) = (@held, @max_loss) else return 0
-  min(max(held - max_loss, 0), @cap else held)
+  max_loss = @max_loss else return 0
+  min(max(@held - max_loss, 0), @cap else @held)
 }
 
 pub fn Branch.protected_places(self) -> Count {
@@ -26,8 +26,8 @@ pub fn Branch.floor(self) -> Count { max(@minimum, @protected_places()) }
 
 // Whether a branch with members would lose no more than the limit, unless its cap forces that.
 pub spec fn obeys_max_loss(branch: Branch, places: Int) -> Bool {
-  if branch.members > 0 and branch.held is some(held) and branch.max_loss is some(max_loss) {
-    held - places <= max_loss or (branch.cap is some(cap) and places >= cap)
+  if branch.members > 0 and branch.max_loss is some(max_loss) {
+    branch.held - places <= max_loss or (branch.cap is some(cap) and places >= cap)
   }
 }
 

@@ -20,8 +20,7 @@ pub type Draw {
 pub spec fn holds_tied_place(allocation: Allocation, at: Int) -> Bool {
   allocation.shares.get(at) is some(share)
     and share.is_tied
-    and allocation.council.branches[at].held is some(held)
-    and held >= at_best(share)
+    and allocation.council.branches[at].held >= at_best(share)
 }
 
 spec fn holder_count(allocation: Allocation) -> Int {
@@ -64,10 +63,7 @@ pub fn Draw.new(allocation: Allocation, keep_held: Bool) -> Draw {
 
   shares = allocation.shares
   is_holder = List.filled_by(shares.size, at => {
-    keep_held
-      and shares[at].is_tied
-      and allocation.council.branches[at].held is some(held)
-      and held > shares[at].places
+    keep_held and shares[at].is_tied and allocation.council.branches[at].held > shares[at].places
   })
 
   holders = is_holder.count(holds => holds)

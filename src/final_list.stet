@@ -136,12 +136,13 @@ fn lot_for(is_tied: Bool, has_kept: Bool, has_won: Bool) -> Lot? {
   if not is_tied { none } else if has_kept { :kept } else if has_won { :won } else { :lost }
 }
 
-pub fn FinalList.csv(self) -> Text {
+// The cells for `held` and `change` are empty unless the file had a `held` column.
+pub fn FinalList.csv(self, has_held_column: Bool = false) -> Text {
   var text = "branch,members,held,places,change,lot\n"
   for at, branch in @council.branches {
     places = @places[at]
-    held = branch.held.map(count => "{count}") else ""
-    change = branch.held.map(count => "{places - count}") else ""
+    held = if has_held_column { "{branch.held}" } else { "" }
+    change = if has_held_column { "{places - branch.held}" } else { "" }
     lot = @lots[at]?.name else ""
     text.add("{name_cell(branch.name)},{branch.members},{held},{places},{change},{lot}\n")
   }

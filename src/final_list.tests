@@ -3,15 +3,15 @@ import ./methods { Method }
 import ./model
 import ./samples { SmallCouncil }
 
-fn csv_of(branch: Branch) -> Text {
-  FinalList(Allocation.of(Council(2_000, [branch]), :adams), [false]).csv()
+fn csv_of(branch: Branch, has_held_column: Bool = false) -> Text {
+  FinalList(Allocation.of(Council(2_000, [branch]), :adams), [false]).csv(has_held_column)
 }
 
-fn row_of(branch: Branch) -> Text { csv_of(branch).lines()[1] }
+fn row_of(branch: Branch) -> Text { csv_of(branch, has_held_column: true).lines()[1] }
 
 test "numbers have no separators or plus signs" {
   branch = Branch { name: "A", members: 12_345 }
-  expect row_of(branch) == "A,12345,,2000,,"
+  expect csv_of(branch).lines()[1] == "A,12345,,2000,,"
   expect row_of(Branch { ..branch, held: 0 }) == "A,12345,0,2000,2000,"
   expect row_of(Branch { ..branch, held: 2_000 }) == "A,12345,2000,2000,0,"
   expect row_of(Branch { ..branch, held: 3_500 }) == "A,12345,3500,2000,-1500,"

@@ -6,11 +6,11 @@ import cli
 import io
 import system
 import ./allocation { Allocation, WrongAnswer }
-import ./council { Council, Count, Refusal }
+import ./council { Branch, Council, Count, Refusal }
 import ./final_list { DrawRefusal, FinalList, WrongWinner }
 import ./methods { Method }
 import ./report
-import ./roster { RosterError }
+import ./roster { Roster, RosterError }
 
 // The report also tries a council that's one larger.
 type CouncilSize = Int where 1 <= it < Int.max_value(), "has to be from 1 to 9223372036854775806"
@@ -35,56 +35,72 @@ MethodName is FromText {
 // Without FILE, standard input is read. METHOD is largest-remainder, dhondt, sainte-lague,
 // huntington-hill or adams.
 data Options {
-  size: CouncilSize,      // the number of places in the council
-  max_loss: Count?,       // the most of its held places that a branch may lose
-  final: MethodName?,     // print only this method's allocation, as CSV
-  keep_held: List<Bool>,  // let a branch keep a tied place that it holds, without a draw
-  winners: List<Text>,    // a branch that won a tied place by lot
+  size: CouncilSize,           // the number of places in the council
+  max_loss: Count?,            // the most of its held places that a branch may lose
+  final: MethodName?,          // print only this method's allocation, as CSV
+  // This flag may be repeated, which `reject_repeats` only allows of a List. Use `keep_held()`.
+  keep_held_uses: List<Bool>,  // let a branch keep a tied place that it holds, without a draw
+  winners: List<Text>,         // a branch that won a tied place by lot
   file: cli.File?,
 }
-  where keep_held.is_empty() or final is not none, "--keep-held needs --final",
+  where keep_held_uses.is_empty() or final is not none, "--keep-held needs --final",
     winners.is_empty() or final is not none, "--winner needs --final"
 
 Options is cli.Cli {
   size as "--size N",
   max_loss as "--max-loss N",
   final as "--final METHOD",
-  keep_held as "--keep-held",
+  keep_held_uses as "--keep-held",
   winners as "--winner NAME",
   file as "FILE"
 }
 
-type NotUtf8 {}
-type NoHeldColumn { option: Text }
+fn Options.keep_held(self) -> Bool { not @keep_held_uses.is_empty() }
 
-// Only a List may be repeated, which is why `keep_held` is one.
+// Names an option that was given and needs the file to have a `held` column.
+fn Options.one_that_needs_held(self) -> Text? {
+  if @keep_held() { "--keep-held" } else if @max_loss is not none { "--max-loss" } else { none }
+}
+
 fn read_options() -> Options {
   cli.read<Options>("apportion", reject_repeats: true) catch e {
     fail if e.reason is :repeated { cli.invalid("apportion", "{e.name} is given twice") } else { e }
   }
 }
 
-fn output_for(options: Options) -> Text {
-  keep_held = not options.keep_held.is_empty()
-  bytes = io.reader_or_stdin(options.file?.path()).read_all()
-  var branches = roster.read(bytes.utf8() else fail NotUtf8 {})
-  for edit branch in branches {
-    if branch.held is none {
-      if keep_held { fail NoHeldColumn { option: "--keep-held" } }
-      if options.max_loss is not none { fail NoHeldColumn { option: "--max-loss" } }
-    }
+type NotUtf8 {}
+type NoHeldColumn { option: Text }
 
-    branch.max_loss = options.max_loss
+fn output_for(options: Options) -> Text {
+  Roster { branches: listed, has_held_column } = take read_roster(options.file)
+  if not has_held_column and options.one_that_needs_held() is some(option) {
+    fail NoHeldColumn { option }
   }
 
-  // This is only for the reader. No method looks at the order.
-  branches.sort_by(branch => (-branch.members, branch.name[..]))
+  branches = largest_first(with_max_loss(listed, options.max_loss))
 
   // A wrong option has to be found before any refusal.
   is_winner = final_list.find_winners(branches, options.winners)
   council = Council(options.size, branches)
-  method = options.final?.method else return report.write(council)
-  FinalList(Allocation.of(council, method), is_winner, keep_held).csv()
+  method = options.final?.method else return report.write(council, has_held_column)
+  FinalList(Allocation.of(council, method), is_winner, options.keep_held()).csv(has_held_column)
+}
+
+// Reads standard input if there's no file.
+fn read_roster(file: cli.File?) -> Roster {
+  bytes = io.reader_or_stdin(file?.path()).read_all()
+  roster.read(bytes.utf8() else fail NotUtf8 {})
+}
+
+fn with_max_loss(take branches: List<Branch>, max_loss: Count?) -> List<Branch> {
+  for edit branch in branches { branch.max_loss = max_loss }
+  branches
+}
+
+// This is only for the reader. No method looks at the order.
+fn largest_first(take branches: List<Branch>) -> List<Branch> {
+  branches.sort_by(branch => (-branch.members, branch.name[..]))
+  branches
 }
 
 // Prints the message on standard error, with any control characters escaped, and returns the code.

@@ -101,7 +101,7 @@ test "the order of the file makes no difference" (small: SmallCouncil, seed: Int
   council = small.build()
   var rows = council.branches.map(branch => {
     cap = branch.cap.map(cap => "{cap}") else ""
-    "{branch.name},{branch.members},{branch.minimum},{cap},{branch.held else 0}\n"
+    "{branch.name},{branch.members},{branch.minimum},{cap},{branch.held}\n"
   })
 
   header = "branch,members,minimum,cap,held\n"

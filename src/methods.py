@@ -51,7 +51,7 @@ def head_start(size, branches):
 
 def fewest(branch):
     """Returns the greater of the branch's minimum and its protected places."""
-    if branch.max_loss is None or branch.held is None or branch.members == 0:
+    if branch.max_loss is None or branch.members == 0:
         return branch.minimum
     kept = branch.held - branch.max_loss
     return max(branch.minimum, kept if branch.cap is None else min(kept, branch.cap))

@@ -77,7 +77,7 @@ pub fn possible_outcomes(method: Method, size: Int, typed: [Branch]) -> List<Lis
 pub fn keeping_held(outcomes: [List<Int>], branches: [Branch]) -> List<List<Int>> {
   ranges = List.filled_by(branches.size, at => range_in(outcomes, [at]))
   tied = List.filled_by(branches.size, at => at).filter(at => ranges[at].least < ranges[at].most)
-  holders = tied.filter(at => (branches[at].held else 0) >= ranges[at].most)
+  holders = tied.filter(at => branches[at].held >= ranges[at].most)
   others = tied.filter(at => not holders.has(at))
   outcomes.filter(outcome => {
     holders.all(at => outcome[at] == ranges[at].most)
@@ -87,7 +87,7 @@ pub fn keeping_held(outcomes: [List<Int>], branches: [Branch]) -> List<List<Int>
 
 pub fn protected(branch: Branch) -> Int {
   max_loss = branch.max_loss else return 0
-  places = (branch.held else 0) - max_loss
+  places = branch.held - max_loss
   if places < 0 or branch.members == 0 { return 0 }
   if branch.cap is some(cap) and places > cap { cap } else { places }
 }

@@ -10,11 +10,12 @@ import ./ties { Range }
 
 const contests_per_method = 3
 
-pub fn write(council: Council) -> Text {
+// The change from the sitting council is only shown if the file had a `held` column.
+pub fn write(council: Council, has_held_column: Bool = false) -> Text {
   allocations = Method.all.map(method => Allocation.of(council, method))
   all_margins = allocations.map(allocation => margins.of(allocation))
   var sections: List<Text> = [places_section(council, allocations)]
-  if change_section(council, allocations) is some(changes) { sections.push(changes) }
+  if has_held_column { sections.push(change_section(council, allocations)) }
   sections.append([
     ties_section(allocations),
     margins_section(council, all_margins),
@@ -48,16 +49,15 @@ fn total_text(allocation: Allocation) -> Text {
   }
 }
 
-// Returns none if the sitting council isn't known.
-fn change_section(council: Council, allocations: [Allocation]) -> Text? {
-  var rows: List<List<Text>> = [["Branch", "Held", "Protected"] + titles()], sitting: i128 = 0
+fn change_section(council: Council, allocations: [Allocation]) -> Text {
+  var rows: List<List<Text>> = [["Branch", "Held", "Protected"] + titles()]
   for at, branch in council.branches {
-    held = try branch.held
-    sitting += held
+    held = branch.held
     changes = allocations.map(allocation => change_text(allocation.shares[at], held))
     rows.push([branch.name, held.with_commas(), blank_if_zero(branch.protected_places())] + changes)
   }
 
+  sitting = council.branches.sum(branch => i128(branch.held))
   "Change from the sitting council of {sitting.text().with_commas()}\n{table_text(rows)}"
 }
 

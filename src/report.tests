@@ -3,7 +3,9 @@ import ./model
 import ./samples { SmallCouncil, unlimited }
 
 // The section of the report whose heading starts like this.
-fn section_of(council: Council, heading: Str) -> Text { section_in(write(council), heading) }
+fn section_of(council: Council, heading: Str) -> Text {
+  section_in(write(council, has_held_column: true), heading)
+}
 
 fn section_in(report: Str, heading: Str) -> Text {
   for part in report.split_text("\n\n") {
@@ -64,8 +66,8 @@ test "the sitting council may be of any size" {
 
 test "held places add their section, and change nothing else" (small: SmallCouncil) {
   sitting = SmallCouncil { ..small, max_loss: none }.build()
-  council = Council(sitting.size, sitting.branches.map(branch => Branch { ..branch, held: none }))
-  report = write(sitting)
+  council = Council(sitting.size, sitting.branches.map(branch => Branch { ..branch, held: 0 }))
+  report = write(sitting, has_held_column: true)
   expect report.replace("{section_in(report, "Change from")}\n\n", "") == write(council)
 }
 
@@ -179,7 +181,7 @@ test "a contest names the tied branches that the place would come from" {
 // The claims stop short of the printing, so this checks that each figure lands in its own place.
 test "every figure is printed for its own branch and method" (small: SmallCouncil) {
   council = small.build()
-  report = write(council)
+  report = write(council, has_held_column: true)
   places = rows_of(section_in(report, "Places"))
   changes = rows_of(section_in(report, "Change from"))
   distances = rows_of(section_in(report, "Members from"))
@@ -193,7 +195,7 @@ test "every figure is printed for its own branch and method" (small: SmallCounci
       expect row[..2] == [branch.name, "{branch.members}"]
       expect row[row.size - 5 + column] == plain_share(allocation.shares[at])
 
-      held = branch.held else panic("the samples have held places")
+      held = branch.held
       protected = model.protected(branch)
       first_method = changes[at].size - 5
       expect changes[at][..first_method].join(" ")

@@ -9,6 +9,9 @@ import ./sheet { Sheet }
 
 type Column = branch | members | minimum | cap | held
 
+// Without a `held` column the sitting council isn't known, and each branch's `held` is 0.
+pub data Roster { branches: List<Branch>, has_held_column: Bool = false }
+
 pub type Mistake =
   | not_csv(csv.ErrorKind)
   | unknown_column(Text)
@@ -52,8 +55,10 @@ spec fn has_no_totals(branches: [Branch]) -> Bool {
   every branch in branches { not is_totals_name(branch.name) }
 }
 
-pub fn read(file: Str) -> List<Branch> {
-  claim if succeeds { has_no_repeats(result) and has_no_totals(result) }
+pub fn read(file: Str) -> Roster {
+  claim if succeeds {
+    has_no_repeats(result.branches) and has_no_totals(result.branches)
+  }
 
   table = header.find_table(file, Column.all.map(column => column.name))
   read_table(table) catch csv.ParseError(e) {
@@ -61,8 +66,10 @@ pub fn read(file: Str) -> List<Branch> {
   }
 }
 
-fn read_table(table: Table) -> List<Branch> {
-  claim if succeeds { has_no_repeats(result) and has_no_totals(result) }
+fn read_table(table: Table) -> Roster {
+  claim if succeeds {
+    has_no_repeats(result.branches) and has_no_totals(result.branches)
+  }
 
   var sheet = Sheet(table.text, table.separator), branches = List<Branch>(), keys = Set<Text>()
   check_header(sheet)
@@ -81,7 +88,7 @@ fn read_table(table: Table) -> List<Branch> {
     fail RosterError { line: header_line, mistake: :no_branches }
   }
 
-  branches
+  Roster { branches, has_held_column: sheet.headings.has(Column.held.name) }
 }
 
 fn check_header(sheet: Sheet) {
@@ -135,7 +142,7 @@ fn read_branch(sheet: Sheet) -> Branch {
     members,
     minimum: count_in(sheet, :minimum) else 0,
     cap: count_in(sheet, :cap),
-    held: if sheet.headings.has(Column.held.name) { count_in(sheet, :held) else 0 } else { none },
+    held: count_in(sheet, :held) else 0,
   }
 }
 

@@ -6,24 +6,29 @@ fn reason_for(text: Str) -> Text {
   "accepted"
 }
 
+// What a file with no `held` column reads as.
+fn listing(take branches: List<Branch>) -> Roster { Roster { branches, has_held_column: false } }
+
 test "limits may be blank, and a cap of 0 isn't a blank one" {
-  expect read("branch,members,minimum,cap\nNorth,50,2,4\nSouth,0,,\nWest,7,,0\n") == [
+  expect read("branch,members,minimum,cap\nNorth,50,2,4\nSouth,0,,\nWest,7,,0\n") == listing([
     Branch { name: "North", members: 50, minimum: 2, cap: 4 },
     Branch { name: "South", members: 0 },
     Branch { name: "West", members: 7, cap: 0 },
-  ]
+  ])
 }
 
 test "held is read like minimum, and is known even if it's all blank" {
-  expect read(" Held ,branch,members\n7,North,50\n,South,1").map(branch => branch.held) == [7, 0]
-  expect read("branch,members,held\nNorth,50,") == [Branch { name: "North", members: 50, held: 0 }]
+  expect read(" Held ,branch,members\n7,North,50\n,South,1").branches.map(branch => branch.held)
+    == [7, 0]
+  expect read("branch,members,held\nNorth,50,")
+    == Roster { branches: [Branch { name: "North", members: 50, held: 0 }], has_held_column: true }
   expect reason_for("branch,members,held\nNorth,1,-1")
     == `line 2: held has to be a whole number from 0 to 9223372036854775807, not "-1"`
 }
 
 test "a spreadsheet's export is read, with its columns in any order" {
   expect read("\u{feff}Members; Branch\r\n 12 ;\"Tyne; Wear\"\r\n;\r\n")
-    == [Branch { name: "Tyne; Wear", members: 12 }]
+    == listing([Branch { name: "Tyne; Wear", members: 12 }])
 }
 
 test "a count is only digits" {
@@ -92,7 +97,8 @@ test "any branches read back, with any separator and order of columns" (
     cells.push([name, "{row.members}", cell_for(row.minimum), cell_for(row.cap)])
   }
 
-  expect read(file_of(cells.map(row => columns.map(column => row[column])), separator)) == branches
+  expect read(file_of(cells.map(row => columns.map(column => row[column])), separator))
+    == listing(branches)
 }
 
 fn Separator.mark(self) -> Str { [",", ";", "\t", "|"][Int(self)] }
@@ -165,7 +171,7 @@ test "a file is refused just if a branch is repeated, however and wherever it's 
     }
   }
 
-  expect read(text) == branches
+  expect read(text) == listing(branches)
 }
 
 // The name in capitals and in small letters, by the usual rules and by the Turkish ones.
@@ -237,7 +243,7 @@ test "a name with a line break, a direction mark or another control character is
   expect read(
     "branch,members\n\"A{each("\nB", "\u{200f}", "\u{202a}", "\tB", "\u{1b}")}\",1"
   ) fails RosterError { line: 2, mistake: :unprintable_name }
-  expect read("branch,members\n\"\tA\n\",1") == [Branch { name: "A", members: 1 }]
+  expect read("branch,members\n\"\tA\n\",1") == listing([Branch { name: "A", members: 1 }])
 }
 
 const totals_names = ["total", "totals", "subtotal", "grand total"]
@@ -265,7 +271,8 @@ test "a name that only resembles a totals row's is an ordinary branch" (seed: In
   var rng = random.new(seed)
   for name in ["total energy", "total: north", "east total", "totalston", "grand", "sub total"] {
     typed = retyped(name, edit rng)
-    expect read("branch,members\n{typed},1") == [Branch { name: unicode.trim(typed), members: 1 }]
+    expect read("branch,members\n{typed},1")
+      == listing([Branch { name: unicode.trim(typed), members: 1 }])
   }
 }
 
@@ -296,7 +303,7 @@ test "blank columns make no difference, wherever they stand" (
 ) {
   var rng = random.new(seed)
   expect read(file_of(cells_with_blank_columns(count, edit rng), separator))
-    == [Branch { name: "A", members: 100 }, Branch { name: "B", members: 50, cap: 2 }]
+    == listing([Branch { name: "A", members: 100 }, Branch { name: "B", members: 50, cap: 2 }])
 }
 
 test "nothing under a blank heading is dropped, and the first is reported" (
@@ -347,11 +354,11 @@ fn cells_of(table: Str, separator: Separator) -> List<List<Text>> {
   table.lines().map(line => line.split(',').map(cell => cell.replace("~", unused)))
 }
 
-type Answer = branches(List<Branch>) | refused(RosterError)
+type Answer = accepted(Roster) | refused(RosterError)
 
 fn answer_for(text: Str) -> Answer {
-  branches = read(text) catch e { return :refused(e) }
-  :branches(branches)
+  roster = read(text) catch e { return :refused(e) }
+  :accepted(roster)
 }
 
 fn blank_row(width: Size, separator: Separator, edit rng: random.Rng) -> Text {
@@ -395,7 +402,7 @@ test "a blank row above the header may have another separator than the table" {
   blank = each(" ", `""`)
   above = file_of(List.filled(30, ["", blank, ""]), each(Separator.all))
   table = file_of([["branch", "members"], ["A", "5"]], each(Separator.all))
-  expect read("{above}\n{table}") == [Branch { name: "A", members: 5 }]
+  expect read("{above}\n{table}") == listing([Branch { name: "A", members: 5 }])
 }
 
 test "nothing that's typed above the header is skipped" {
@@ -466,7 +473,7 @@ test "spaces and invisible characters around a heading or a count change nothing
 }
 
 test "stray tabs aren't taken for the separator, even if no column is known" {
-  expect read("\tbranch\t,\tmembers\t\nA,\t5\t") == [Branch { name: "A", members: 5 }]
+  expect read("\tbranch\t,\tmembers\t\nA,\t5\t") == listing([Branch { name: "A", members: 5 }])
   expect reason_for("name,\tcount\t\nA,\t5\t") == reason_for("name,count\nA,5")
 }
 
