@@ -2,7 +2,7 @@
 // lose it a place, and who'd be affected.
 import ./allocation { Allocation, Moves, are_all_moves, at_best }
 import ./margins { Margins, are_true_margins }
-import ./standings { is_rerun, race_of }
+import ./proofs/standings { is_rerun, race_of }
 
 // `members` is negative if the branch loses them.
 pub data Change { at: Size, members: Int }

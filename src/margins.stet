@@ -8,9 +8,9 @@ part proofs/remainders, proofs/rivals, proofs/search
 import ./allocation { Allocation, at_best }
 import ./council { Branch, Council, Count, can_have, differ_only_in_members }
 import ./methods { Method, Share }
+import ./proofs/standings { Race, is_ahead, is_behind, is_rerun, is_sound, leads, race_of }
+import ./proofs/sums
 import ./quotas { Rate, exact_quota, quotas_add_up }
-import ./standings { Race, is_ahead, is_behind, is_rerun, is_sound, leads, race_of }
-import ./totals
 import ./turns { Bid, Turn, is_earlier }
 
 pub type Margin =

@@ -1,7 +1,7 @@
 // Each branch's exact share of the places, before any rounding. Python works these out too, in
 // another way, so that largest remainder isn't checked against its own figures.
 import ./council { Branch, Council, Count, differ_only_in_members, have_same_limits }
-import ./totals
+import ./proofs/sums
 
 // So many places for so many members. Quotas are counted in 1/members of a place, to stay whole.
 pub data Rate { places: Count, members: Count } where members > 0
@@ -95,7 +95,7 @@ pub proof fn growth_shifts_quotas(
     }
 
     // No quota falls, so none can rise either.
-    totals.compare_others(was, now, other)
+    sums.compare_others(was, now, other)
   } else {
     prove every i in 0..before.size {
       if i != at { now[i] <= was[i] }
@@ -104,7 +104,7 @@ pub proof fn growth_shifts_quotas(
     }
 
     // What the others lose goes to the branch that grew.
-    totals.compare_others(now, was, at)
+    sums.compare_others(now, was, at)
   }
 }
 

@@ -23,7 +23,7 @@ proof fn gains_are_in_range(allocation: Allocation, at: Size) {
     }
 
     if not has_defender {
-      totals.compare_others(
+      sums.compare_others(
         standings.possible_places(allocation),
         standings.certain_places(other),
         at,
@@ -84,5 +84,5 @@ proof fn keeps_unwanted_places(allocation: Allocation, at: Size, other: Allocati
     standings.within_limits(other, i)
   }
 
-  totals.compare_others(possible, certain, at)
+  sums.compare_others(possible, certain, at)
 }

@@ -1,8 +1,8 @@
 import random
-import ./council { Council }
-import ./margins
-import ./methods { Method }
-import ./samples { LargeCouncil, SmallCouncil }
+import ../council { Council }
+import ../margins
+import ../methods { Method }
+import ../samples { LargeCouncil, SmallCouncil }
 
 // main sorts the branches, so only a test that goes round it lets Python see another order.
 fn check_shuffled(council: Council, method: Method, seed: Int) {

@@ -1,9 +1,9 @@
 // The proof that the order of the branches never changes who gets what.
-import ./allocation { Allocation, at_best, size_never_hurts }
-import ./council { Branch }
-import ./quotas { exact_quota }
+import ../allocation { Allocation, at_best, size_never_hurts }
+import ../council { Branch }
+import ../quotas { exact_quota }
+import ../turns { Bid }
 import ./standings { Race, is_ahead, is_sound, leads, race_of }
-import ./turns { Bid }
 
 // **A branch gets the same share wherever it and the others are in the list,** and is in the same
 // tie. That goes for two lists in one order too, so the check allows only one answer.

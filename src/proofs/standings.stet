@@ -1,11 +1,11 @@
 // What any Allocation has to give a branch, given how its claim compares with the others'. This is
 // all proof. It lets other code say how a council would turn out without apportioning it.
-import ./allocation { Allocation, at_best }
-import ./council { Branch, differ_only_in_members }
-import ./methods { Method }
-import ./quotas { Rate, exact_quota }
-import ./totals
-import ./turns { Bid, is_real, outranks }
+import ../allocation { Allocation, at_best }
+import ../council { Branch, differ_only_in_members }
+import ../methods { Method }
+import ../quotas { Rate, exact_quota }
+import ../turns { Bid, is_real, outranks }
+import ./sums
 
 // A council under one method, which may never have been apportioned.
 pub spec data Race { method: Method, size: Int, branches: [Branch], rate: Rate }
@@ -166,7 +166,7 @@ pub proof fn ahead_wins(race: Race, at: Int, awarded: [Int], strictly: Bool, oth
       }
     }
 
-    totals.compare_others(possible, awarded, at)
+    sums.compare_others(possible, awarded, at)
     within_limits(other, at)
   }
 }
@@ -190,7 +190,7 @@ pub proof fn behind_loses(race: Race, at: Int, awarded: [Int], strictly: Bool, o
       }
     }
 
-    totals.compare_others(awarded, certain, at)
+    sums.compare_others(awarded, certain, at)
     within_limits(other, at)
   }
 }

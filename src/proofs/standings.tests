@@ -1,5 +1,5 @@
-import ./model
-import ./samples { SmallCouncil }
+import ../model
+import ../samples { SmallCouncil }
 
 // The proof only speaks of answers that pass the check, so this also shows that there are some.
 test "more members never hurt a branch" (small: SmallCouncil, method: Method, pick: u8, added: u8) {
