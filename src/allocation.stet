@@ -3,7 +3,6 @@
 import ./council { Branch, Council, Count, have_same_limits, obeys_max_loss }
 import ./methods { Method, Methods, Share }
 import ./quotas { Rate, quotas_add_up }
-import ./ties { JointMove, is_true_joint_move }
 import ./turns { Bid, Turn, outranks }
 
 pub type Allocation {
@@ -89,47 +88,6 @@ pub fn Allocation.of(council: Council, method: Method) -> Allocation {
   if not follows_turns(method, rate, council.branches, shares) { fail WrongAnswer { method } }
 
   Allocation { method, council, shares, open_places: Int(open_places), rate }
-}
-
-// A branch whose share differs between two allocations.
-pub data Move { at: Size, before: Share, after: Share }
-
-// How two allocations differ. A place can go to or from a tie without changing any tied share.
-pub data Moves { single: List<Move>, joint: JointMove? = none }
-
-pub fn Moves.is_empty(self) -> Bool { @single.is_empty() and @joint is none }
-
-// Whether each move has its true figures. The single ones are in the branches' order, so none is
-// repeated.
-pub spec fn are_true_moves(moves: Moves, before: Allocation, after: Allocation) -> Bool {
-  (every move in moves.single {
-    before.shares.get(move.at) == move.before and after.shares.get(move.at) == move.after
-  })
-    and (if moves.joint is some(move) { is_true_joint_move(move, before, after) })
-    and every i in 0..moves.single.size {
-      every j in 0..i { moves.single[j].at < moves.single[i].at }
-    }
-}
-
-// Whether the single moves are also just the branches whose shares differ.
-pub spec fn are_all_moves(moves: Moves, before: Allocation, after: Allocation) -> Bool {
-  are_true_moves(moves, before, after)
-    and (every move in moves.single { move.before != move.after })
-    and before.shares.size == after.shares.size
-    and every at in 0..before.shares.size {
-      if before.shares[at] != after.shares[at] { moves.single.any(move => move.at == at) }
-    }
-}
-
-pub fn Allocation.moves_to(self, other: Allocation) -> Moves {
-  require other.shares.size == @shares.size
-
-  claim are_all_moves(result, self, other)
-
-  single = List
-    .filled_by(@shares.size, at => Move { at, before: @shares[at], after: other.shares[at] })
-    .filter(move => move.before != move.after)
-  Moves { single, joint: ties.joint_move(self, other) }
 }
 
 fn is_within_limits(branch: Branch, share: Share) -> Bool {

@@ -1,7 +1,8 @@
 // The smallest margins, which are the smallest changes in a branch's membership that would win or
 // lose it a place, and who'd be affected.
-import ./allocation { Allocation, Moves, are_all_moves, at_best }
+import ./allocation { Allocation, at_best }
 import ./margins { Margins, are_true_margins }
+import ./moves { Moves, are_all_moves, moves_between }
 import ./proofs/standings { is_rerun, race_of }
 
 // `members` is negative if the branch loses them.
@@ -175,5 +176,5 @@ fn play_out(allocation: Allocation, change: Change) -> Contest {
   members = allocation.council.branches[change.at].members + change.members
   changed =
     allocation.council.with_members(change.at, members) else panic("a margin can be reached")
-  Contest { change, moves: allocation.moves_to(Allocation.of(changed, allocation.method)) }
+  Contest { change, moves: moves_between(allocation, Allocation.of(changed, allocation.method)) }
 }

@@ -1,7 +1,7 @@
-import ./allocation { Move }
 import ./council { Council }
 import ./methods { Method, Share }
 import ./model
+import ./moves { Move }
 import ./samples { SmallCouncil, unlimited }
 
 fn closest_under_dhondt(council: Council, count: Size) -> Closest {
@@ -48,7 +48,7 @@ fn modeled_contests(method: Method, council: Council, farthest: Int) -> List<Con
         if then[at].places <= now[at].places and then[at].most() >= now[at].most() { continue }
 
         seen.add((at, sign))
-        moves = model.moves(
+        moves = model.differences(
           model.possible_outcomes(method, council.size, council.branches),
           model.possible_outcomes(method, changed.size, changed.branches),
         )
@@ -103,5 +103,5 @@ test "a change that only moves a place between two other branches isn't a contes
 
   // B loses 3 members, and C's place goes to A.
   changed = Allocation.of(Council(3, unlimited([50, 2, 9])), :largest_remainder)
-  expect allocation.moves_to(changed).single.map(move => move.at) == [0, 2]
+  expect moves_between(allocation, changed).single.map(move => move.at) == [0, 2]
 }

@@ -1,7 +1,8 @@
 // Who would lose out if the council had one more place, which is known as the Alabama paradox.
-import ./allocation { Allocation, Move, Moves, are_true_moves, at_best }
+import ./allocation { Allocation, at_best }
 import ./council { Council, Refusal, is_true_of }
 import ./methods { Share }
+import ./moves { Move, Moves, are_true_moves, moves_between, winners_can_stay }
 import ./ties { can_give, is_settlement }
 
 // Fails with the Refusal of the larger council, if it has one.
@@ -37,7 +38,7 @@ pub fn losses(before: Allocation, after: Allocation) -> Moves {
     if result.is_empty() and is_settlement(before, places) { can_give(after, places) }
   } by {
     if result.is_empty() and is_settlement(before, places) {
-      ties.winners_can_stay(before, after, places)
+      winners_can_stay(before, after, places)
     }
   }
 
@@ -53,7 +54,7 @@ pub fn losses(before: Allocation, after: Allocation) -> Moves {
     move.after.least < move.before.least or move.after.most < move.before.most
   }
 
-  var moves = before.moves_to(after)
+  var moves = moves_between(before, after)
   moves.single.retain(
     move => move.after.places < move.before.places or move.after.most() < move.before.most()
   )

@@ -1,8 +1,9 @@
 import ./council { Branch }
 import ./methods { Method }
 import ./model
+import ./moves { JointMove }
 import ./samples { SmallCouncil, unlimited }
-import ./ties { JointMove, Range }
+import ./ties { Range }
 
 fn losses_on_growing(method: Method, council: Council) -> Moves {
   allocation = Allocation.of(council, method)

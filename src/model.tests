@@ -1,10 +1,11 @@
 // A slow, plain version of the methods, for small councils. It shares no code with the program. It
 // awards one place at a time, and follows every way of settling each tie.
-import ./allocation { Allocation, Move, Moves }
+import ./allocation { Allocation }
 import ./council { Branch, Council }
 import ./methods { Method, Share }
+import ./moves { JointMove, Move, Moves }
 import ./samples { SmallCouncil }
-import ./ties { JointMove, Range }
+import ./ties { Range }
 
 test "every method agrees with the plain version" (small: SmallCouncil) {
   council = small.build()
@@ -30,7 +31,7 @@ fn range_in(outcomes: [List<Int>], branches: [Size]) -> Range {
 }
 
 // How two councils differ, given the possible outcomes of each.
-pub fn moves(before: [List<Int>], after: [List<Int>]) -> Moves {
+pub fn differences(before: [List<Int>], after: [List<Int>]) -> Moves {
   (now, then) = (shares_in(before), shares_in(after))
   pairs = List.filled_by(now.size, at => Move { at, before: now[at], after: then[at] })
   branches =

@@ -1,11 +1,12 @@
 // The report that the secretary reads.
 import unicode
-import ./allocation { Allocation, Moves }
+import ./allocation { Allocation }
 import ./contests { Contest }
 import ./council { Council, Count, Refusal }
 import ./growth
 import ./margins { Margin, Margins, are_true_margins }
 import ./methods { Method, Share }
+import ./moves { Moves }
 import ./ties { Range }
 
 const contests_per_method = 3
