@@ -3,8 +3,8 @@ import ./allocation { Allocation }
 import ./council { Branch, Council, fills }
 import ./draws { Draw, holds_tied_place, is_in_draw, keeps_place, places_to_draw }
 import ./names { key_for }
-import ./report
 import ./ties { is_settlement }
+import ./wording { tie_text }
 
 type Lot = kept | won | lost
 
@@ -53,7 +53,7 @@ pub type DrawRefusal = no_tie | unsettled(Council, Draw)
 pub fn DrawRefusal.reason(self) -> Text {
   match self {
     :no_tie => "there is no tie to settle"
-    :unsettled(council, draw) => report.tie_text(council, draw.is_entered, draw.open_places)
+    :unsettled(council, draw) => tie_text(council, draw.is_entered, draw.open_places)
       + ", so name {draw.open_places.with_commas()} of them with --winner"
   }
 }

@@ -8,6 +8,7 @@ import ./margins { Margin, Margins, are_true_margins }
 import ./methods { Method, Share }
 import ./moves { Moves }
 import ./ties { Range }
+import ./wording { list_text, tie_text }
 
 const contests_per_method = 3
 
@@ -79,16 +80,6 @@ fn ties_section(allocations: [Allocation]) -> Text {
   }
 
   section("Exact ties, which the association has to settle", lines, "There are none.")
-}
-
-// Some of the council's branches have to be tied.
-pub fn tie_text(council: Council, is_tied: [Bool], open_places: Count) -> Text {
-  var names = List<Text>()
-  for at, branch in council.branches {
-    if is_tied[at] { names.push(branch.name) }
-  }
-
-  "{list_text(names)} are tied for {open_places.with_noun("place")}"
 }
 
 // `all_margins` has a list for each method.
@@ -203,13 +194,6 @@ fn titles() -> List<Text> { Method.all.map(method => "{method.title}") }
 fn table_text(rows: [List<Text>]) -> Text {
   alignments = List.filled_by(rows[0].size, at => if at == 0 { unicode.Align.left } else { :right })
   unicode.format_table(rows, alignments)
-}
-
-fn list_text(items: [Text]) -> Text {
-  require items.size > 0
-
-  last = items.size - 1
-  if last == 0 { items[0] } else { "{items[..last].join(", ")} and {items[last]}" }
 }
 
 fn section(heading: Str, lines: [Text], if_empty: Str) -> Text {
