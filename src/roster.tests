@@ -1,82 +1,93 @@
 import random
 import unicode
 
-fn reason_for(text: Str) -> Text {
-  _ = read(text) catch e { return e.reason() }
-  "accepted"
+// A refusal has its line, and the rest of its message.
+type Answer = accepted(Roster) | refused(Int, Text)
+
+fn answer_for(file: Str) -> Answer {
+  found = read(file) catch e {
+    detail = e.reason().strip_prefix("line {e.line}: ") else panic("a message starts with its line")
+    return :refused(e.line, detail)
+  }
+
+  :accepted(found)
 }
 
-// What a file with no `held` column reads as.
-fn listing(take branches: List<Branch>) -> Roster { Roster { branches, has_held_column: false } }
+fn accepted(take branches: List<Branch>, has_held_column: Bool = false) -> Answer {
+  :accepted(Roster { branches, has_held_column })
+}
+
+fn unknown_column(line: Int, heading: Str) -> Answer {
+  :refused(line, "the column \"{heading}\" isn't branch, members, minimum, cap or held")
+}
+
+fn not_a_count(line: Int, column: Str, cell: Str) -> Answer {
+  :refused(line, "{column} has to be a whole number from 0 to 9223372036854775807, not \"{cell}\"")
+}
+
+fn wrong_cell_count(line: Int) -> Answer {
+  :refused(line, "a row has a different number of cells than the header")
+}
 
 test "limits may be blank, and a cap of 0 isn't a blank one" {
-  expect read("branch,members,minimum,cap\nNorth,50,2,4\nSouth,0,,\nWest,7,,0\n") == listing([
-    Branch { name: "North", members: 50, minimum: 2, cap: 4 },
-    Branch { name: "South", members: 0 },
-    Branch { name: "West", members: 7, cap: 0 },
-  ])
+  expect answer_for("branch,members,minimum,cap\nNorth,50,2,4\nSouth,0,,\nWest,7,,0\n")
+    == accepted([
+      Branch { name: "North", members: 50, minimum: 2, cap: 4 },
+      Branch { name: "South", members: 0 },
+      Branch { name: "West", members: 7, cap: 0 },
+    ])
 }
 
 test "held is read like minimum, and is known even if it's all blank" {
-  expect read(" Held ,branch,members\n7,North,50\n,South,1").branches.map(branch => branch.held)
-    == [7, 0]
-  expect read("branch,members,held\nNorth,50,")
-    == Roster { branches: [Branch { name: "North", members: 50, held: 0 }], has_held_column: true }
-  expect reason_for("branch,members,held\nNorth,1,-1")
-    == `line 2: held has to be a whole number from 0 to 9223372036854775807, not "-1"`
+  north = Branch { name: "North", members: 50, held: 7 }
+  south = Branch { name: "South", members: 1, held: 0 }
+  expect answer_for(" Held ,branch,members\n7,North,50\n,South,1")
+    == accepted([north, south], has_held_column: true)
+  expect answer_for("branch,members,held\nNorth,50,")
+    == accepted([Branch { ..north, held: 0 }], has_held_column: true)
+  expect answer_for("branch,members,held\nNorth,1,-1") == not_a_count(2, "held", "-1")
 }
 
 test "a spreadsheet's export is read, with its columns in any order" {
-  expect read("\u{feff}Members; Branch\r\n 12 ;\"Tyne; Wear\"\r\n;\r\n")
-    == listing([Branch { name: "Tyne; Wear", members: 12 }])
+  expect answer_for("\u{feff}Members; Branch\r\n 12 ;\"Tyne; Wear\"\r\n;\r\n")
+    == accepted([Branch { name: "Tyne; Wear", members: 12 }])
 }
 
 test "a count is only digits" {
   cell = each("", "-1", "1.5", "1 200", "ten", "9223372036854775808")
-  expect read("branch,members\nNorth,{cell}") fails RosterError {
-    line: 2,
-    mistake: :not_a_count("members", _),
-  }
+  expect answer_for("branch,members\nNorth,{cell}") == not_a_count(2, "members", cell)
 }
 
 test "a thousands separator doesn't split a count into two cells" {
-  expect read("branch,members,cap\nNorth,1,200,3") fails RosterError {
-    line: 2,
-    mistake: :not_csv(:wrong_cell_count),
-  }
+  expect answer_for("branch,members,cap\nNorth,1,200,3") == wrong_cell_count(2)
 }
 
 test "each mistake is explained, with its line" {
-  expect reason_for("") == "line 1: there's no column named branch"
-  expect reason_for("branch,cap\nNorth,1") == "line 1: there's no column named members"
-  expect reason_for("branch,members,max\nNorth,1,1")
-    == `line 1: the column "max" isn't branch, members, minimum, cap or held`
-  expect reason_for("\nbranch,members,cap, Cap\nNorth,1,1,2")
-    == "line 2: two columns have the same name"
-  expect reason_for("branch,members,cap\nNorth,1")
-    == "line 2: a row has a different number of cells than the header"
-  expect reason_for("branch,members\n") == "line 1: no branches follow the header"
-  expect reason_for("branch,members\n ,1") == "line 2: the branch has no name"
-  expect reason_for("branch,members\n\"a\nb\",1")
-    == "line 2: the branch's name has a control character in it"
-  expect reason_for("branch,members\nÉvry,1\n\névry ,2") == "line 4: évry is listed twice"
-  expect reason_for("branch,members,cap\nNorth,1,x")
-    == `line 2: cap has to be a whole number from 0 to 9223372036854775807, not "x"`
-  expect reason_for("branch,members\n\"North,1") == "line 2: a quote isn't closed"
-  expect reason_for("branch,members\rNorth,1\r") == "line 1: a CR isn't followed by an LF"
+  expect answer_for("") == :refused(1, "there's no column named branch")
+  expect answer_for("branch,cap\nNorth,1") == :refused(1, "there's no column named members")
+  expect answer_for("branch,members,max\nNorth,1,1") == unknown_column(1, "max")
+  expect answer_for("\nbranch,members,cap, Cap\nNorth,1,1,2")
+    == :refused(2, "two columns have the same name")
+  expect answer_for("branch,members,cap\nNorth,1") == wrong_cell_count(2)
+  expect answer_for("branch,members\n") == :refused(1, "no branches follow the header")
+  expect answer_for("branch,members\n ,1") == :refused(2, "the branch has no name")
+  expect answer_for("branch,members\n\"a\nb\",1")
+    == :refused(2, "the branch's name has a control character in it")
+  expect answer_for("branch,members\nÉvry,1\n\névry ,2") == :refused(4, "évry is listed twice")
+  expect answer_for("branch,members,cap\nNorth,1,x") == not_a_count(2, "cap", "x")
+  expect answer_for("branch,members\n\"North,1") == :refused(2, "a quote isn't closed")
+  expect answer_for("branch,members\rNorth,1\r") == :refused(1, "a CR isn't followed by an LF")
 }
 
 test "a blank heading excuses neither an unknown one nor a short row" {
-  expect reason_for("branch,members,,max\nNorth,1,,")
-    == `line 1: the column "max" isn't branch, members, minimum, cap or held`
-  expect reason_for("branch,members,cap,\nNorth,1,200")
-    == "line 2: a row has a different number of cells than the header"
+  expect answer_for("branch,members,,max\nNorth,1,,") == unknown_column(1, "max")
+  expect answer_for("branch,members,cap,\nNorth,1,200") == wrong_cell_count(2)
 }
 
 test "a damaged file is read or refused, and never panics" (position: u8, damage: Text) {
   var text = "branch,members,minimum,cap\n\"North\",50,2,4\r\nSouth,0,,\n"
   text.insert(Int(position) % text.size, damage)
-  _ = reason_for(text)
+  _ = answer_for(text)
 }
 
 type Separator = comma | semicolon | tab | bar
@@ -97,8 +108,8 @@ test "any branches read back, with any separator and order of columns" (
     cells.push([name, "{row.members}", cell_for(row.minimum), cell_for(row.cap)])
   }
 
-  expect read(file_of(cells.map(row => columns.map(column => row[column])), separator))
-    == listing(branches)
+  expect answer_for(file_of(cells.map(row => columns.map(column => row[column])), separator))
+    == accepted(branches)
 }
 
 fn Separator.mark(self) -> Str { [",", ";", "\t", "|"][Int(self)] }
@@ -166,12 +177,12 @@ test "a file is refused just if a branch is repeated, however and wherever it's 
 
   for at, place in places {
     if places[..at].has(place) {
-      expect reason_for(text) == "line {at + 2}: {branches[at].name} is listed twice"
+      expect answer_for(text) == :refused(at + 2, "{branches[at].name} is listed twice")
       return
     }
   }
 
-  expect read(text) == listing(branches)
+  expect answer_for(text) == accepted(branches)
 }
 
 // The name in capitals and in small letters, by the usual rules and by the Turkish ones.
@@ -188,8 +199,8 @@ fn check_every_case_repeats(name: Str) {
   for spelling in [unicode.nfc(name), unicode.nfd(name)] {
     for recased in cases_of(spelling) {
       for repeat in [unicode.nfc(recased), unicode.nfd(recased)] {
-        expect reason_for("branch,members\n{name},1\n{repeat},1")
-          == "line 3: {repeat} is listed twice"
+        expect answer_for("branch,members\n{name},1\n{repeat},1")
+          == :refused(3, "{repeat} is listed twice")
       }
     }
   }
@@ -202,7 +213,7 @@ test "no letter in Unicode makes a new branch by changing its case" {
   }
 }
 
-test "nor does a name with any accents on its letters" (seed: Int) {
+test "no name with accents on its letters makes a new branch by changing its case" (seed: Int) {
   var rng = random.new(seed), name = ""
   for _ in 0..3 {
     name.push_char(one_of("iIİıíÏįịzŞ", edit rng))
@@ -226,8 +237,12 @@ test "the four i's are one letter, and every other accent counts" {
     for j, others in letters {
       for first in spellings {
         for second in others {
-          expect reason_for("branch,members\nV{first}k,1\nV{second}k,1")
-            == if i == j { "line 3: V{second}k is listed twice" } else { "accepted" }
+          answer = answer_for("branch,members\nV{first}k,1\nV{second}k,1")
+          if i == j {
+            expect answer == :refused(3, "V{second}k is listed twice")
+          } else {
+            expect answer is :accepted(_)
+          }
         }
       }
     }
@@ -236,19 +251,20 @@ test "the four i's are one letter, and every other accent counts" {
 
 test "a name that's only spaces and invisible characters is no name" (seed: Int) {
   var rng = random.new(seed)
-  expect reason_for("branch,members\n{retyped("", edit rng)},1") == "line 2: the branch has no name"
+  expect answer_for("branch,members\n{retyped("", edit rng)},1")
+    == :refused(2, "the branch has no name")
 }
 
 test "a name with a line break, a direction mark or another control character is refused" {
-  expect read(
-    "branch,members\n\"A{each("\nB", "\u{200f}", "\u{202a}", "\tB", "\u{1b}")}\",1"
-  ) fails RosterError { line: 2, mistake: :unprintable_name }
-  expect read("branch,members\n\"\tA\n\",1") == listing([Branch { name: "A", members: 1 }])
+  expect answer_for("branch,members\n\"A{each("\nB", "\u{200f}", "\u{202a}", "\tB", "\u{1b}")}\",1")
+    == :refused(2, "the branch's name has a control character in it")
+  expect answer_for("branch,members\n\"\tA\n\",1") == accepted([Branch { name: "A", members: 1 }])
 }
 
 const totals_names = ["total", "totals", "subtotal", "grand total"]
 
 test "a totals row is refused, whatever its name's form, its figures and its line" (seed: Int) {
+  advice = "looks like a totals row, so remove it or rename the branch"
   var rng = random.new(seed)
 
   // The last three of these make the row too long or too short.
@@ -259,9 +275,8 @@ test "a totals row is refused, whatever its name's form, its figures and its lin
         var rows: List<Text> = ["A,100,", "B,50,"]
         at = rng.below(3)
         rows.insert(at, typed + figures)
-        expect reason_for("branch,members,cap\n{rows.join("\n")}")
-          == "line {at + 2}: {unicode.trim(typed)} looks like a totals row,"
-            + " so remove it or rename the branch"
+        expect answer_for("branch,members,cap\n{rows.join("\n")}")
+          == :refused(at + 2, "{unicode.trim(typed)} {advice}")
       }
     }
   }
@@ -271,8 +286,8 @@ test "a name that only resembles a totals row's is an ordinary branch" (seed: In
   var rng = random.new(seed)
   for name in ["total energy", "total: north", "east total", "totalston", "grand", "sub total"] {
     typed = retyped(name, edit rng)
-    expect read("branch,members\n{typed},1")
-      == listing([Branch { name: unicode.trim(typed), members: 1 }])
+    expect answer_for("branch,members\n{typed},1")
+      == accepted([Branch { name: unicode.trim(typed), members: 1 }])
   }
 }
 
@@ -302,8 +317,8 @@ test "blank columns make no difference, wherever they stand" (
   seed: Int,
 ) {
   var rng = random.new(seed)
-  expect read(file_of(cells_with_blank_columns(count, edit rng), separator))
-    == listing([Branch { name: "A", members: 100 }, Branch { name: "B", members: 50, cap: 2 }])
+  expect answer_for(file_of(cells_with_blank_columns(count, edit rng), separator))
+    == accepted([Branch { name: "A", members: 100 }, Branch { name: "B", members: 50, cap: 2 }])
 }
 
 test "nothing under a blank heading is dropped, and the first is reported" (
@@ -320,8 +335,8 @@ test "nothing under a blank heading is dropped, and the first is reported" (
     var cells = copy blank
     for (at, typed) in [(3, "0"), (2, "a note"), (1, "-")] {
       cells[at][column] = typed
-      expect reason_for(file_of(cells, separator))
-        == "line {at + 1}: \"{typed}\" is in a column with no heading"
+      expect answer_for(file_of(cells, separator))
+        == :refused(at + 1, "\"{typed}\" is in a column with no heading")
     }
   }
 }
@@ -352,13 +367,6 @@ const tables = [
 fn cells_of(table: Str, separator: Separator) -> List<List<Text>> {
   unused = if separator is :comma { ";" } else { "," }
   table.lines().map(line => line.split(',').map(cell => cell.replace("~", unused)))
-}
-
-type Answer = accepted(Roster) | refused(RosterError)
-
-fn answer_for(text: Str) -> Answer {
-  roster = read(text) catch e { return :refused(e) }
-  :accepted(roster)
 }
 
 fn blank_row(width: Size, separator: Separator, edit rng: random.Rng) -> Text {
@@ -393,7 +401,7 @@ test "blank rows of any width, anywhere, change nothing but a line's number" (
     if not table.has('"') { text.add(blank_rows(separator, edit rng)) }
 
     var expected = answer_for(file_of(cells, separator))
-    if edit expected is :refused(error) { error.line = new_lines[error.line - 1] }
+    if edit expected is :refused(line, _) { line = new_lines[line - 1] }
     expect answer_for(text) == expected
   }
 }
@@ -402,21 +410,23 @@ test "a blank row above the header may have another separator than the table" {
   blank = each(" ", `""`)
   above = file_of(List.filled(30, ["", blank, ""]), each(Separator.all))
   table = file_of([["branch", "members"], ["A", "5"]], each(Separator.all))
-  expect read("{above}\n{table}") == listing([Branch { name: "A", members: 5 }])
+  expect answer_for("{above}\n{table}") == accepted([Branch { name: "A", members: 5 }])
 }
 
 test "nothing that's typed above the header is skipped" {
   typed = each("council 2027", "-", "0", ";")
-  expect reason_for(",\n,{typed}\nbranch,members\nA,5")
-    == "line 2: the column \"{typed}\" isn't branch, members, minimum, cap or held"
+  expect answer_for(",\n,{typed}\nbranch,members\nA,5") == unknown_column(2, typed)
 }
 
 test "a file with nothing but blanks is refused" (separator: Separator, seed: Int) {
   var rng = random.new(seed)
-  expect reason_for(blank_rows(separator, edit rng)) == "line 1: there's no column named branch"
+  expect answer_for(blank_rows(separator, edit rng))
+    == :refused(1, "there's no column named branch")
 }
 
-expect reason_for("\"\"|\"\"\n") == "line 1: there's no column named branch"
+test "a row of empty quotes is blank, though it's broken CSV with any separator but its own" {
+  expect answer_for("\"\"|\"\"\n") == :refused(1, "there's no column named branch")
+}
 
 test "any blank cell reads as an empty one, wherever it stands" (separator: Separator, seed: Int) {
   var rng = random.new(seed)
@@ -435,10 +445,7 @@ test "any blank cell reads as an empty one, wherever it stands" (separator: Sepa
 
 test "no other character makes a blank cell, even if it's invisible" {
   cell = each("\u{200e}", "\u{fe0f}", "\u{34f}", "\u{2061}", "\u{0}", "-")
-  expect read("branch,members,cap\nA,5,{cell}") fails RosterError {
-    line: 2,
-    mistake: :not_a_count("cap", _),
-  }
+  expect answer_for("branch,members,cap\nA,5,{cell}") == not_a_count(2, "cap", cell)
 }
 
 test "spaces and invisible characters around a heading or a count change nothing" (
@@ -473,35 +480,27 @@ test "spaces and invisible characters around a heading or a count change nothing
 }
 
 test "stray tabs aren't taken for the separator, even if no column is known" {
-  expect read("\tbranch\t,\tmembers\t\nA,\t5\t") == listing([Branch { name: "A", members: 5 }])
-  expect reason_for("name,\tcount\t\nA,\t5\t") == reason_for("name,count\nA,5")
+  expect answer_for("\tbranch\t,\tmembers\t\nA,\t5\t")
+    == accepted([Branch { name: "A", members: 5 }])
+  expect answer_for("name,\tcount\t\nA,\t5\t") == answer_for("name,count\nA,5")
 }
 
 test "a header with no known column is refused for its first heading" {
-  expect reason_for(file_of([["name", "count"], ["A", "5"]], each(Separator.all)))
-    == `line 1: the column "name" isn't branch, members, minimum, cap or held`
+  expect answer_for(file_of([["name", "count"], ["A", "5"]], each(Separator.all)))
+    == unknown_column(1, "name")
 }
 
 test "a comma in a wrong heading isn't taken for the separator" {
-  expect reason_for("branch;members;minimum, cap\nA;5;1")
-    == `line 1: the column "minimum, cap" isn't branch, members, minimum, cap or held`
+  expect answer_for("branch;members;minimum, cap\nA;5;1") == unknown_column(1, "minimum, cap")
 }
 
-test "inside a heading or a count, they're refused" {
+test "a space or an invisible character inside a heading or a count is refused" {
   for char in blank_chars.chars {
-    expect read("branch,mem{char}bers\nA,5") fails RosterError {
-      line: 1,
-      mistake: :unknown_column(_),
-    }
-
-    expect read("branch,members\nA,1{char}000") fails RosterError {
-      line: 2,
-      mistake: :not_a_count("members", _),
-    }
+    expect answer_for("branch,mem{char}bers\nA,5") == unknown_column(1, "mem{char}bers")
+    expect answer_for("branch,members\nA,1{char}000") == not_a_count(2, "members", "1{char}000")
   }
 }
 
 test "a row with anything in it still needs as many cells as the header" {
-  expect reason_for("branch,members\nA,5\n{each("B", ",,3", "B,3, ", ";")}")
-    == "line 3: a row has a different number of cells than the header"
+  expect answer_for("branch,members\nA,5\n{each("B", ",,3", "B,3, ", ";")}") == wrong_cell_count(3)
 }

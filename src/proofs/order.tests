@@ -24,6 +24,10 @@ test "shares and margins follow their branches through a shuffle" (
   check_shuffled(small.build(), method, seed)
 }
 
-test "they do so at any size" (large: LargeCouncil, method: Method, seed: Int) {
+test "at any size, shares and margins follow their branches through a shuffle" (
+  large: LargeCouncil,
+  method: Method,
+  seed: Int,
+) {
   check_shuffled(large.build(), method, seed)
 }
