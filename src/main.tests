@@ -1,4 +1,5 @@
-// These tests run the real main, and the real Python, on a simulated machine.
+// These tests run the real main, and the real Python, on a simulated machine. They follow a run:
+// the options, the file, the council, and then the report or a final list.
 import random
 import server/scenarios { CommandResult, run_command }
 import ./methods { Methods, Share }
@@ -14,7 +15,152 @@ fn refusal(exit_code: u8, message: Str) -> CommandResult {
 
 fn printed(stdout: Str) -> CommandResult { CommandResult { exit_code: 0, stdout } }
 
-test "a file is read as standard input is" with scenarios {
+// A final list with these rows below its header.
+fn printed_list(rows: Str) -> CommandResult {
+  printed("branch,members,held,places,change,lot\n{rows}\n")
+}
+
+fn expect_wrong_option(option: Str, run: CommandResult) {
+  expect run.exit_code == 2 and run.stdout == "" and run.stderr.contains(option)
+}
+
+const four_by_dhondt = "--size 4 --final dhondt"
+
+const ten_by_remainder = "--size 10 --final largest-remainder"
+
+// What `four_by_dhondt` lists if A has 5 members and B has 3.
+const rows_for_a_and_b = "A,5,,3,,\nB,3,,1,,"
+
+// Its minimums add up to 2, and under --max-loss 1 it needs 8 places.
+const overprotected = "branch,members,minimum,cap,held\nA,100,,,5\nB,50,,,3\nC,10,2,,\n"
+
+// Under `ten_by_remainder`, all but City are tied for 2 places.
+const three_tied = "branch,members\nWest,100\nCity,300\nNorth East,100\nSouth,100\n"
+
+// With 6 places under Adams, B and C are tied for one, which B holds.
+const one_holder = "branch,members,held\nC,20,\nA,50,3\nB,20,2\n"
+
+// ## Options
+
+test "--size has to be given, and be at least 1" with scenarios {
+  with_tool(() => {
+    expect_wrong_option("--size", run_command("one.csv"))
+    expect run_command("--size 0 one.csv")
+      == refusal(2, "--size: has to be from 1 to 9223372036854775806 (see --help)")
+  })
+}
+
+test "an unknown method is a wrong option, even if the council is refused" with scenarios {
+  with_tool(() => {
+    for name in ["hare", "", "sainte_lague", "Adams"] {
+      expect_wrong_option("--final", run_command("--size 1 --final={name}", input: overprotected))
+    }
+  })
+}
+
+test "--max-loss needs a count and a held column, even if the council is refused" with scenarios {
+  with_tool(() => {
+    expect run_command("--size 1 --max-loss 0", input: "branch,members,minimum\nA,5,2")
+      == refusal(2, "--max-loss needs a column named held")
+    for count in ["-1", "1.5", "two", "", "9223372036854775808"] {
+      expect_wrong_option(
+        "--max-loss",
+        run_command("--size 1 --max-loss={count}", input: overprotected),
+      )
+    }
+
+    expect run_command("--size 1 --max-loss 0", input: "branch,members,held\nA,5,").exit_code == 0
+  })
+}
+
+test "--keep-held needs --final and a held column, even if the council is refused" with scenarios {
+  no_column = refusal(2, "--keep-held needs a column named held")
+  with_tool(() => {
+    input = "branch,members\nA,50\nB,20\nC,20\n"
+    expect run_command("--size 6 --final adams --keep-held", input: input) == no_column
+    for other in ["", "--max-loss 1", "--winner A"] {
+      refused = "branch,members,minimum\nA,5,2"
+      expect run_command("--size 1 --final adams --keep-held {other}", input: refused) == no_column
+      expect run_command("--size 1 --keep-held {other}", input: overprotected)
+        == refusal(2, "--keep-held needs --final (see --help)")
+    }
+  })
+}
+
+test "--keep-held takes no value" with scenarios {
+  with_tool(() => {
+    expect_wrong_option(
+      "--keep-held",
+      run_command("--size 6 --final adams --keep-held=true", input: one_holder),
+    )
+  })
+}
+
+test "a wrong winner is a wrong option, even if the council is refused" with scenarios {
+  with_tool(() => {
+    expect run_command("{ten_by_remainder} --winner West --winner WEST", input: three_tied)
+      == refusal(2, `--winner "WEST" is named twice`)
+    expect run_command("--size 1 --final adams --winner A --winner a", input: overprotected)
+      == refusal(2, `--winner "a" is named twice`)
+    expect run_command("--size 1 --final adams --winner Z", input: overprotected)
+      == refusal(2, `--winner "Z" isn't one of the branches`)
+    expect run_command("--size 1 --winner A", input: overprotected)
+      == refusal(2, "--winner needs --final (see --help)")
+  })
+}
+
+// ## Repeated options
+
+test "a second --final or --max-loss is a wrong option" with scenarios {
+  with_tool(() => {
+    expect run_command("{four_by_dhondt} --final adams", input: "branch,members\nA,90\nB,10\n")
+      == refusal(2, "--final is given twice (see --help)")
+
+    input = "branch,members,held\nA,90,3\nB,10,3\n"
+    expect run_command("{four_by_dhondt} --max-loss=0 --max-loss 0", input: input)
+      == refusal(2, "--max-loss is given twice (see --help)")
+  })
+}
+
+fn typed_option(name: Str, value: Str, edit rng: random.Rng) -> Text {
+  if rng.below(2) == 0 { "{name} {value}" } else { "{name}={value}" }
+}
+
+test "no option's value is dropped, however and wherever it's repeated" (seed: Int) with scenarios {
+  options = [("--size", "6"), ("--max-loss", "1"), ("--final", "adams")]
+  var rng = random.new(seed)
+  with_tool(() => {
+    for (repeated, first) in options {
+      // The council is refused at a size of 1, and "x" is no option's value.
+      for second in [first, "1", "dhondt", "x"] {
+        var words: List<Text> = ["--keep-held", typed_option(repeated, second, edit rng)]
+        for (name, value) in options { words.push(typed_option(name, value, edit rng)) }
+        rng.shuffle(edit words)
+        expect run_command(words.join(" "), input: one_holder)
+          == refusal(2, "{repeated} is given twice (see --help)")
+      }
+    }
+  })
+}
+
+test "a second file is a wrong option, and isn't dropped" with scenarios {
+  with_tool(() => {
+    expect run_command("--size 3 one.csv one.csv")
+      == refusal(2, "too many arguments for [FILE]: expected at most 1 (see --help)")
+  })
+}
+
+test "--keep-held may be repeated, since it has no value to drop" with scenarios {
+  with_tool(() => {
+    once = run_command("--size 6 --final adams --keep-held", input: one_holder)
+    expect once.exit_code == 0
+    expect run_command("--keep-held --size 6 --final adams --keep-held", input: one_holder) == once
+  })
+}
+
+// ## The file and its blanks
+
+test "a named file gives the same report as standard input" with scenarios {
   with_tool(() => {
     piped = run_command("--size 3", input: "branch,members\nNorth,5\n")
     expect piped.exit_code == 0 and piped.stdout.starts_with("Places in a council of 3\n")
@@ -22,35 +168,63 @@ test "a file is read as standard input is" with scenarios {
   })
 }
 
-test "a council that can't be filled is refused with the reason" with scenarios {
-  input = "branch,members,minimum,cap\nNorth,50,2,4\nSouth,10,1,3\n"
-  with_tool(() => {
-    expect run_command("--size 2", input: input)
-      == refusal(1, "refused: the minimums add up to 3, but the council's size is only 2")
-    expect run_command("--size 8", input: input) == refusal(
-      1,
-      "refused: the council's size is 8, but the branches can hold only 7"
-        + " (none goes above its cap, or above its minimum if it has no members)",
-    )
-    expect run_command("--size 3", input: "branch,members,minimum,cap\nNorth,5,3,2")
-      == refusal(1, "refused: North has a minimum above its cap")
-    expect run_command("--size 3", input: "branch,members\nNorth,9223372036854775807\nSouth,1")
-      == refusal(1, "refused: the memberships add up to more than 9,223,372,036,854,775,807")
-  })
-}
-
-test "bad input and bad options exit with 2" with scenarios {
+test "a file that's missing, isn't UTF-8 or has a mistake exits with 2" with scenarios {
   with_tool(() => {
     expect run_command("--size 3 x") == refusal(2, `"x": no such file or folder`)
     expect run_command("--size 3", input: [0xff])
       == refusal(2, `the input isn't UTF-8, so save it as "CSV UTF-8"`)
     expect run_command("--size 3", input: "branch,members\n,1")
       == refusal(2, "line 2: the branch has no name")
-    expect run_command("one.csv").exit_code == 2
-    expect run_command("--size 0 one.csv")
-      == refusal(2, "--size: has to be from 1 to 9223372036854775806 (see --help)")
   })
 }
+
+test "a table may start below the sheet's first row" with scenarios {
+  with_tool(() => {
+    for input in [
+      ",\nbranch,members\nA,5\nB,3\n",
+      ";;\r\n\r\n; ;\r\n;branch;members\r\n;A;5\r\n;B;3\r\n",
+    ] {
+      expect run_command(four_by_dhondt, input: input) == printed_list(rows_for_a_and_b)
+    }
+
+    expect run_command(four_by_dhondt, input: ",\n,\nbranch,members\nA,5\nA,3\n")
+      == refusal(2, "line 5: A is listed twice")
+  })
+}
+
+test "a cell that looks blank is blank" with scenarios {
+  with_tool(() => {
+    expect run_command(four_by_dhondt, input: "branch,members,cap\nA,5,\u{200b}\nB,3,\n")
+      == printed_list(rows_for_a_and_b)
+
+    input = "branch,members,minimum,cap,held\nA,5,,\u{200b},2\nB,3,\u{2060}, \u{ad},\u{feff}\n"
+    expect run_command(four_by_dhondt, input: input) == printed_list("A,5,2,3,1,\nB,3,0,1,1,")
+  })
+}
+
+test "stray spaces don't get a good file refused" with scenarios {
+  input = each(
+    "branch,members\u{a0}\nA,5\nB,3\n",
+    "branch,members\nA,5\nB,3\n \n",
+    "branch\u{200b},members\u{a0}\nA,5\u{200b}\n,,,\nB,3\n \n",
+  )
+  with_tool(() => {
+    expect run_command(four_by_dhondt, input: input) == printed_list(rows_for_a_and_b)
+  })
+}
+
+test "a column with no heading is ignored if it's empty, and refused if not" with scenarios {
+  with_tool(() => {
+    without = run_command("--size 6", input: "branch,members\nA,103\nB,47\n")
+    expect without.exit_code == 0
+    expect run_command("--size 6", input: "branch,members,\nA,103,\nB,47,\n") == without
+    expect run_command("--size 6", input: ",branch,members, ,\n,A,103,,\n,B,47, ,\n") == without
+    expect run_command("--size 6", input: "branch,members,\nA,100,\nB,50,4\n")
+      == refusal(2, `line 3: "4" is in a column with no heading`)
+  })
+}
+
+// ## Names
 
 test "a branch that's pasted in twice is refused, though the copies only look alike"
     with scenarios {
@@ -61,6 +235,24 @@ test "a branch that's pasted in twice is refused, though the copies only look al
     disguised = "north \u{200b}\u{a0}ea\u{ad}st \u{2060}"
     expect run_command("--size 6", input: "branch,members\n{disguised},90\nB,50\nNorth East,100\n")
       == refusal(2, "line 4: North East is listed twice")
+  })
+}
+
+test "a repeat in Turkish capitals is refused" with scenarios {
+  with_tool(() => {
+    expect run_command(four_by_dhondt, input: "branch,members\nAnkara,100\nİzmir,60\nİZMİR,60\n")
+      == refusal(2, "line 4: İZMİR is listed twice")
+    expect run_command(four_by_dhondt, input: "branch,members\nAydın,60\nAYDIN,60\n")
+      == refusal(2, "line 3: AYDIN is listed twice")
+  })
+}
+
+test "names that differ by an accent are two branches" with scenarios {
+  with_tool(() => {
+    for (larger, smaller) in [("Vik", "Vík"), ("Αθήνα", "ΑΘΗΝΑ")] {
+      expect run_command(four_by_dhondt, input: "branch,members\n{smaller},60\n{larger},100\n")
+        == printed_list("{larger},100,,3,,\n{smaller},60,,1,,")
+    }
   })
 }
 
@@ -86,16 +278,43 @@ test "a totals row is refused, and a longer name is an ordinary branch" with sce
   })
 }
 
-test "a column with no heading is ignored if it's empty, and refused if not" with scenarios {
+// ## Refused councils
+
+test "a council that can't be filled is refused with the reason" with scenarios {
+  input = "branch,members,minimum,cap\nNorth,50,2,4\nSouth,10,1,3\n"
   with_tool(() => {
-    without = run_command("--size 6", input: "branch,members\nA,103\nB,47\n")
-    expect without.exit_code == 0
-    expect run_command("--size 6", input: "branch,members,\nA,103,\nB,47,\n") == without
-    expect run_command("--size 6", input: ",branch,members, ,\n,A,103,,\n,B,47, ,\n") == without
-    expect run_command("--size 6", input: "branch,members,\nA,100,\nB,50,4\n")
-      == refusal(2, `line 3: "4" is in a column with no heading`)
+    expect run_command("--size 2", input: input)
+      == refusal(1, "refused: the minimums add up to 3, but the council's size is only 2")
+    expect run_command("--size 8", input: input) == refusal(
+      1,
+      "refused: the council's size is 8, but the branches can hold only 7"
+        + " (none goes above its cap, or above its minimum if it has no members)",
+    )
+    expect run_command("--size 3", input: "branch,members,minimum,cap\nNorth,5,3,2")
+      == refusal(1, "refused: North has a minimum above its cap")
+    expect run_command("--size 3", input: "branch,members\nNorth,9223372036854775807\nSouth,1")
+      == refusal(1, "refused: the memberships add up to more than 9,223,372,036,854,775,807")
   })
 }
+
+test "a council that's too small for the protected places is refused" with scenarios {
+  with_tool(() => {
+    expect run_command("--size 7 --max-loss 1", input: overprotected) == refusal(
+      1,
+      "refused: the minimums and protected places need 8, but the council's size is only 7",
+    )
+  })
+}
+
+test "a wrong answer from Python is never printed" with scenarios {
+  Methods.apportion.answer_next([Share { places: 2 }])
+  with_tool(() => {
+    expect run_command("--size 3 one.csv")
+      == refusal(4, "bug: the Largest remainder allocation failed its check")
+  })
+}
+
+// ## The report
 
 test "the order of the file makes no difference" (small: SmallCouncil, seed: Int) with scenarios {
   council = small.build()
@@ -111,14 +330,6 @@ test "the order of the file makes no difference" (small: SmallCouncil, seed: Int
     var rng = random.new(seed)
     rng.shuffle(edit rows)
     expect run_command(options, input: header + rows.join("")) == first
-  })
-}
-
-test "a wrong answer from Python is never printed" with scenarios {
-  Methods.apportion.answer_next([Share { places: 2 }])
-  with_tool(() => {
-    expect run_command("--size 3 one.csv")
-      == refusal(4, "bug: the Largest remainder allocation failed its check")
   })
 }
 
@@ -245,28 +456,16 @@ test "the whole report obeys the limit on losses" with scenarios {
   })
 }
 
-const overprotected = "branch,members,minimum,cap,held\nA,100,,,5\nB,50,,,3\nC,10,2,,\n"
+// ## Final lists
 
-test "a council that's too small for the protected places is refused" with scenarios {
+test "--final works out the method that it names, and no other" with scenarios {
+  at = each(0..5)
+  name = ["largest-remainder", "dhondt", "sainte-lague", "huntington-hill", "adams"][at]
   with_tool(() => {
-    expect run_command("--size 7 --max-loss 1", input: overprotected) == refusal(
-      1,
-      "refused: the minimums and protected places need 8, but the council's size is only 7",
-    )
+    expect run_command("--size 3 --final {name} one.csv").exit_code == 0
   })
-}
 
-test "--max-loss needs a count and a held column, even if the council is refused" with scenarios {
-  with_tool(() => {
-    expect run_command("--size 1 --max-loss 0", input: "branch,members,minimum\nA,5,2")
-      == refusal(2, "--max-loss needs a column named held")
-    for count in ["-1", "1.5", "two", "", "9223372036854775808"] {
-      wrong = run_command("--size 1 --max-loss={count}", input: overprotected)
-      expect wrong.exit_code == 2 and wrong.stdout == "" and wrong.stderr.contains("--max-loss")
-    }
-
-    expect run_command("--size 1 --max-loss 0", input: "branch,members,held\nA,5,").exit_code == 0
-  })
+  expect Methods.apportion.calls.map(call => call.args.method) == [Method.all[at]]
 }
 
 test "the final list is in the report's order, and obeys the limit on losses" with scenarios {
@@ -279,48 +478,18 @@ test "the final list is in the report's order, and obeys the limit on losses" wi
     Capital,9140,,7,9
     """
   with_tool(() => {
-    expect run_command("--size 15 --max-loss 1 --final sainte-lague", input: input) == printed("""
-      branch,members,held,places,change,lot
-      Capital,9140,9,7,-2,
-      Harbour,3215,2,3,1,
-      Uplands,1870,0,2,2,
-      "Moor, ""Old\"\"\",430,4,3,-1,
-      Closed,0,2,0,-2,
-
-      """)
+    expect run_command("--size 15 --max-loss 1 --final sainte-lague", input: input)
+      == printed_list("""
+        Capital,9140,9,7,-2,
+        Harbour,3215,2,3,1,
+        Uplands,1870,0,2,2,
+        "Moor, ""Old\"\"\",430,4,3,-1,
+        Closed,0,2,0,-2,
+        """)
   })
 }
 
-test "--final works out the method that it names, and no other" with scenarios {
-  at = each(0..5)
-  name = ["largest-remainder", "dhondt", "sainte-lague", "huntington-hill", "adams"][at]
-  with_tool(() => {
-    expect run_command("--size 3 --final {name} one.csv").exit_code == 0
-  })
-
-  expect Methods.apportion.calls.map(call => call.args.method) == [Method.all[at]]
-}
-
-const three_tied = "branch,members\nWest,100\nCity,300\nNorth East,100\nSouth,100\n"
-
-const draw = "--size 10 --final largest-remainder"
-
-test "each winner gets its tied place, in any order and however it's typed" with scenarios {
-  settled = printed("""
-    branch,members,held,places,change,lot
-    City,300,,5,,
-    North East,100,,2,,won
-    South,100,,1,,lost
-    West,100,,2,,won
-
-    """)
-  with_tool(() => {
-    expect run_command("{draw} --winner West --winner 'north  east'", input: three_tied) == settled
-
-    disguised = "--winner ' NORTH\u{a0}ea\u{ad}st' --winner west\u{200b}"
-    expect run_command("{draw} {disguised}", input: three_tied) == settled
-  })
-}
+// ## Draws
 
 test "there's no final list while a tie is unsettled" with scenarios {
   unsettled = refusal(
@@ -335,7 +504,37 @@ test "there's no final list while a tie is unsettled" with scenarios {
     "--winner West --winner South --winner 'North East'",
   )
   with_tool(() => {
-    expect run_command("{draw} {winners}", input: three_tied) == unsettled
+    expect run_command("{ten_by_remainder} {winners}", input: three_tied) == unsettled
+  })
+}
+
+test "each winner gets its tied place, in any order and however it's typed" with scenarios {
+  settled = printed_list("""
+    City,300,,5,,
+    North East,100,,2,,won
+    South,100,,1,,lost
+    West,100,,2,,won
+    """)
+  with_tool(() => {
+    expect run_command("{ten_by_remainder} --winner West --winner 'north  east'", input: three_tied)
+      == settled
+
+    disguised = "--winner ' NORTH\u{a0}ea\u{ad}st' --winner west\u{200b}"
+    expect run_command("{ten_by_remainder} {disguised}", input: three_tied) == settled
+  })
+}
+
+test "a winner is found in Turkish capitals" with scenarios {
+  input = "branch,members,held\nBursa,5,0\nAydın,5,1\nAnkara,5,1\n"
+  options = "--size 1 --final dhondt --keep-held"
+  with_tool(() => {
+    expect run_command("{options} --winner AYDIN", input: input) == printed_list("""
+      Ankara,5,1,0,-1,lost
+      Aydın,5,1,1,0,won
+      Bursa,5,0,0,0,lost
+      """)
+    expect run_command("{options} --winner Aydın --winner AYDIN", input: input)
+      == refusal(2, `--winner "AYDIN" is named twice`)
   })
 }
 
@@ -348,38 +547,14 @@ test "a winner is refused if there's no tie, but the council is refused first" w
   })
 }
 
-test "a wrong winner is a wrong option, even if the council is refused" with scenarios {
-  with_tool(() => {
-    expect run_command("{draw} --winner West --winner WEST", input: three_tied)
-      == refusal(2, `--winner "WEST" is named twice`)
-    expect run_command("--size 1 --final adams --winner A --winner a", input: overprotected)
-      == refusal(2, `--winner "a" is named twice`)
-    expect run_command("--size 1 --final adams --winner Z", input: overprotected)
-      == refusal(2, `--winner "Z" isn't one of the branches`)
-    expect run_command("--size 1 --winner A", input: overprotected)
-      == refusal(2, "--winner needs --final (see --help)")
-  })
-}
-
-test "an unknown method is a wrong option, even if the council is refused" with scenarios {
-  with_tool(() => {
-    for name in ["hare", "", "sainte_lague", "Adams"] {
-      wrong = run_command("--size 1 --final={name}", input: overprotected)
-      expect wrong.exit_code == 2 and wrong.stdout == "" and wrong.stderr.contains("--final")
-    }
-  })
-}
-
-const one_holder = "branch,members,held\nC,20,\nA,50,3\nB,20,2\n"
+// ## Keeping held places
 
 test "a branch keeps the only tied place if it holds it, and there's no draw" with scenarios {
   with_tool(() => {
-    expect run_command("--size 6 --final adams --keep-held", input: one_holder) == printed("""
-      branch,members,held,places,change,lot
+    expect run_command("--size 6 --final adams --keep-held", input: one_holder) == printed_list("""
       A,50,3,3,0,
       B,20,2,2,0,kept
       C,20,0,1,1,lost
-
       """)
     expect run_command(
       "--size 6 --final adams --keep-held --winner {each("B", "C")}",
@@ -393,16 +568,15 @@ test "a branch keeps the only tied place if it holds it, and there's no draw" wi
 test "the places that aren't kept are drawn among the other tied branches" with scenarios {
   input = "branch,members,held\nWest,100,1\nCity,300,6\nSouth,100,3\nNorth East,100,0\n"
   with_tool(() => {
-    expect run_command("{draw} --keep-held --winner West", input: input) == printed("""
-      branch,members,held,places,change,lot
-      City,300,6,5,-1,
-      North East,100,0,1,1,lost
-      South,100,3,2,-1,kept
-      West,100,1,2,1,won
-
-      """)
+    expect run_command("{ten_by_remainder} --keep-held --winner West", input: input)
+      == printed_list("""
+        City,300,6,5,-1,
+        North East,100,0,1,1,lost
+        South,100,3,2,-1,kept
+        West,100,1,2,1,won
+        """)
     for winners in ["", "--winner South", "--winner South --winner West", "--winner City"] {
-      expect run_command("{draw} --keep-held {winners}", input: input) == refusal(
+      expect run_command("{ten_by_remainder} --keep-held {winners}", input: input) == refusal(
         1,
         "refused: North East and West are tied for 1 place, so name 1 of them with --winner",
       )
@@ -414,12 +588,10 @@ test "holders draw among themselves if there are more of them than places" with 
   input = "branch,members,held\nA,20,2\nB,20,5\nC,20,1\n"
   options = "--size 4 --final dhondt --keep-held"
   with_tool(() => {
-    expect run_command("{options} --winner A", input: input) == printed("""
-      branch,members,held,places,change,lot
+    expect run_command("{options} --winner A", input: input) == printed_list("""
       A,20,2,2,0,won
       B,20,5,1,-4,lost
       C,20,1,1,0,lost
-
       """)
     for winners in ["", "--winner C", "--winner A --winner B"] {
       expect run_command("{options} {winners}", input: input)
@@ -428,18 +600,16 @@ test "holders draw among themselves if there are more of them than places" with 
   })
 }
 
-test "a tied place is kept under the limit on losses too" with scenarios {
+test "--keep-held and --max-loss work together" with scenarios {
   input = "branch,members,minimum,cap,held\n"
     + "Moor,10,,,3\nHarbour,60,,,1\nCapital,200,,4,6\nUplands,30,,,1\n"
   with_tool(() => {
     expect run_command("--size 8 --max-loss 1 --keep-held --final dhondt", input: input)
-      == printed("""
-        branch,members,held,places,change,lot
+      == printed_list("""
         Capital,200,6,4,-2,
         Harbour,60,1,1,0,lost
         Uplands,30,1,1,0,kept
         Moor,10,3,2,-1,
-
         """)
   })
 }
@@ -447,158 +617,14 @@ test "a tied place is kept under the limit on losses too" with scenarios {
 test "--keep-held changes nothing if there's no tie, or nobody holds a tied place" with scenarios {
   no_holder = "branch,members,held\nWest,100,1\nCity,300,6\nSouth,100,1\nNorth East,100,\n"
   with_tool(() => {
-    expect run_command("--size 6 --final dhondt --keep-held", input: one_holder) == printed("""
-      branch,members,held,places,change,lot
+    expect run_command("--size 6 --final dhondt --keep-held", input: one_holder) == printed_list("""
       A,50,3,4,1,
       B,20,2,1,-1,
       C,20,0,1,1,
-
       """)
     for winners in ["", "--winner West", "--winner West --winner South"] {
-      expect run_command("{draw} --keep-held {winners}", input: no_holder)
-        == run_command("{draw} {winners}", input: no_holder)
+      expect run_command("{ten_by_remainder} --keep-held {winners}", input: no_holder)
+        == run_command("{ten_by_remainder} {winners}", input: no_holder)
     }
-  })
-}
-
-test "--keep-held needs --final and a held column, even if the council is refused" with scenarios {
-  no_column = refusal(2, "--keep-held needs a column named held")
-  with_tool(() => {
-    input = "branch,members\nA,50\nB,20\nC,20\n"
-    expect run_command("--size 6 --final adams --keep-held", input: input) == no_column
-    for other in ["", "--max-loss 1", "--winner A"] {
-      refused = "branch,members,minimum\nA,5,2"
-      expect run_command("--size 1 --final adams --keep-held {other}", input: refused) == no_column
-      expect run_command("--size 1 --keep-held {other}", input: overprotected)
-        == refusal(2, "--keep-held needs --final (see --help)")
-    }
-  })
-}
-
-test "--keep-held takes no value" with scenarios {
-  with_tool(() => {
-    wrong = run_command("--size 6 --final adams --keep-held=true", input: one_holder)
-    expect wrong.exit_code == 2 and wrong.stdout == "" and wrong.stderr.contains("--keep-held")
-  })
-}
-
-const by_dhondt = "--size 4 --final dhondt"
-
-test "a repeat in Turkish capitals is refused" with scenarios {
-  with_tool(() => {
-    expect run_command(by_dhondt, input: "branch,members\nAnkara,100\nİzmir,60\nİZMİR,60\n")
-      == refusal(2, "line 4: İZMİR is listed twice")
-    expect run_command(by_dhondt, input: "branch,members\nAydın,60\nAYDIN,60\n")
-      == refusal(2, "line 3: AYDIN is listed twice")
-  })
-}
-
-test "a winner is found in Turkish capitals" with scenarios {
-  input = "branch,members,held\nBursa,5,0\nAydın,5,1\nAnkara,5,1\n"
-  options = "--size 1 --final dhondt --keep-held"
-  with_tool(() => {
-    expect run_command("{options} --winner AYDIN", input: input) == printed("""
-      branch,members,held,places,change,lot
-      Ankara,5,1,0,-1,lost
-      Aydın,5,1,1,0,won
-      Bursa,5,0,0,0,lost
-
-      """)
-    expect run_command("{options} --winner Aydın --winner AYDIN", input: input)
-      == refusal(2, `--winner "AYDIN" is named twice`)
-  })
-}
-
-test "names that differ by an accent are two branches" with scenarios {
-  with_tool(() => {
-    for (larger, smaller) in [("Vik", "Vík"), ("Αθήνα", "ΑΘΗΝΑ")] {
-      expect run_command(by_dhondt, input: "branch,members\n{smaller},60\n{larger},100\n")
-        == printed("branch,members,held,places,change,lot\n{larger},100,,3,,\n{smaller},60,,1,,\n")
-    }
-  })
-}
-
-test "a second --final or --max-loss is a wrong option" with scenarios {
-  with_tool(() => {
-    expect run_command("{by_dhondt} --final adams", input: "branch,members\nA,90\nB,10\n")
-      == refusal(2, "--final is given twice (see --help)")
-
-    input = "branch,members,held\nA,90,3\nB,10,3\n"
-    expect run_command("{by_dhondt} --max-loss=0 --max-loss 0", input: input)
-      == refusal(2, "--max-loss is given twice (see --help)")
-  })
-}
-
-test "no option's value is dropped, however and wherever it's repeated" (seed: Int) with scenarios {
-  options = [("--size", "6"), ("--max-loss", "1"), ("--final", "adams")]
-  var rng = random.new(seed)
-  with_tool(() => {
-    for (repeated, first) in options {
-      // The council is refused at a size of 1, and "x" is no option's value.
-      for second in [first, "1", "dhondt", "x"] {
-        var words: List<Text> = ["--keep-held", typed_option(repeated, second, edit rng)]
-        for (name, value) in options { words.push(typed_option(name, value, edit rng)) }
-        rng.shuffle(edit words)
-        expect run_command(words.join(" "), input: one_holder)
-          == refusal(2, "{repeated} is given twice (see --help)")
-      }
-    }
-  })
-}
-
-fn typed_option(name: Str, value: Str, edit rng: random.Rng) -> Text {
-  if rng.below(2) == 0 { "{name} {value}" } else { "{name}={value}" }
-}
-
-test "a second file isn't dropped either" with scenarios {
-  with_tool(() => {
-    expect run_command("--size 3 one.csv one.csv")
-      == refusal(2, "too many arguments for [FILE]: expected at most 1 (see --help)")
-  })
-}
-
-test "--keep-held may be repeated, since it has no value to drop" with scenarios {
-  with_tool(() => {
-    once = run_command("--size 6 --final adams --keep-held", input: one_holder)
-    expect once.exit_code == 0
-    expect run_command("--keep-held --size 6 --final adams --keep-held", input: one_holder) == once
-  })
-}
-
-const three_and_one = "branch,members,held,places,change,lot\nA,5,,3,,\nB,3,,1,,\n"
-
-test "a table may start below the sheet's first row" with scenarios {
-  with_tool(() => {
-    for input in [
-      ",\nbranch,members\nA,5\nB,3\n",
-      ";;\r\n\r\n; ;\r\n;branch;members\r\n;A;5\r\n;B;3\r\n",
-    ] {
-      expect run_command(by_dhondt, input: input) == printed(three_and_one)
-    }
-
-    expect run_command(by_dhondt, input: ",\n,\nbranch,members\nA,5\nA,3\n")
-      == refusal(2, "line 5: A is listed twice")
-  })
-}
-
-test "a cell that looks blank is blank" with scenarios {
-  with_tool(() => {
-    expect run_command(by_dhondt, input: "branch,members,cap\nA,5,\u{200b}\nB,3,\n")
-      == printed(three_and_one)
-
-    input = "branch,members,minimum,cap,held\nA,5,,\u{200b},2\nB,3,\u{2060}, \u{ad},\u{feff}\n"
-    expect run_command(by_dhondt, input: input)
-      == printed("branch,members,held,places,change,lot\nA,5,2,3,1,\nB,3,0,1,1,\n")
-  })
-}
-
-test "stray spaces don't get a good file refused" with scenarios {
-  input = each(
-    "branch,members\u{a0}\nA,5\nB,3\n",
-    "branch,members\nA,5\nB,3\n \n",
-    "branch\u{200b},members\u{a0}\nA,5\u{200b}\n,,,\nB,3\n \n",
-  )
-  with_tool(() => {
-    expect run_command(by_dhondt, input: input) == printed(three_and_one)
   })
 }
