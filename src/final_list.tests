@@ -30,32 +30,15 @@ test "any printable name reads back from the list" (name: Text) {
   expect csv.rows(csv_of(Branch { name, members: 1 }), ',')[1] == [name, "1", "", "2000", "", ""]
 }
 
-test "the draws that are accepted give just the plain version's outcomes" (
-  small: SmallCouncil,
-  method: Method,
-) {
-  council = small.build()
-  allocation = Allocation.of(council, method)
-  var lists = List<List<Int>>()
-  for draw in 0..(1 << council.branches.size) {
-    is_winner = List.filled_by(council.branches.size, at => ((draw >> at) & 1) == 1)
-    list = FinalList(allocation, is_winner) catch DrawRefusal(_) { continue }
-    rows = csv.rows(list.csv(), ',')
-    lists.push(rows[1..].map(row => row[3].to_int() else panic("places are numbers")))
-  }
-
-  expect lists.sorted() == model.possible_outcomes(method, council.size, council.branches).sorted()
-}
-
 // Tries every draw, and compares the printed places and lots with the plain version's.
-fn check_keeping_held(council: Council, method: Method) {
+fn check_every_draw(council: Council, method: Method, keep_held: Bool) {
   outcomes = model.possible_outcomes(method, council.size, council.branches)
-  allowed = model.keeping_held(outcomes, council.branches)
+  allowed = if keep_held { model.keeping_held(outcomes, council.branches) } else { outcomes }
   allocation = Allocation.of(council, method)
   var lists = List<List<Int>>()
   for draw in 0..(1 << council.branches.size) {
     is_winner = List.filled_by(council.branches.size, at => ((draw >> at) & 1) == 1)
-    list = FinalList(allocation, is_winner, keep_held: true) catch DrawRefusal(_) { continue }
+    list = FinalList(allocation, is_winner, keep_held) catch DrawRefusal(_) { continue }
     rows = csv.rows(list.csv(), ',')
     places = rows[1..].map(row => row[3].to_int() else panic("places are numbers"))
     for at, row in rows[1..] {
@@ -74,11 +57,18 @@ fn check_keeping_held(council: Council, method: Method) {
   expect lists.sorted() == allowed.sorted()
 }
 
+test "the draws that are accepted give just the plain version's outcomes" (
+  small: SmallCouncil,
+  method: Method,
+) {
+  check_every_draw(small.build(), method, keep_held: false)
+}
+
 test "keeping held places gives just the outcomes in which holders come first" (
   small: SmallCouncil,
   method: Method,
 ) {
-  check_keeping_held(small.build(), method)
+  check_every_draw(small.build(), method, keep_held: true)
 }
 
 // Generated councils seldom have a wide tie. Here four branches are at 1 or 2.
@@ -86,5 +76,5 @@ test "holders come first, whether there are fewer than the open places, as many 
   held = [each(0, 3), each(1, 2), each(1, 2), each(0, 2)]
   var branches = samples.unlimited([10, 10, 10, 10])
   for at, edit branch in branches { branch.held = held[at] }
-  check_keeping_held(Council(each(5..=7), branches), each(Method.all))
+  check_every_draw(Council(each(5..=7), branches), each(Method.all), keep_held: true)
 }

@@ -81,14 +81,9 @@ test "margins are side by side, and marked where they pass through a tie" {
     """
 }
 
-test "a place that could fall into a tie isn't said to be safe" {
+test "a place that could fall into a tie isn't said to be safe, and the key explains its margin" {
   // Under Adams, A has 2 places. With one member it's tied with B for the second, and with none the
   // council can't be filled.
-  council = Council(3, unlimited([5]) + [Branch { name: "B", members: 1, cap: 2 }])
-  expect rows_of(section_of(council, "Members from"))[0][5] == "never / tie only"
-}
-
-test "the key explains a margin of tie only" {
   council = Council(3, unlimited([5]) + [Branch { name: "B", members: 1, cap: 2 }])
   expect section_of(council, "Members from") == """
     Members from gaining / losing a place, if no other branch changes

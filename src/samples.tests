@@ -22,22 +22,16 @@ pub data SmallCouncil {
   max_loss: Places?,
 }
 
+// A LargeBranch can have small figures too, so both kinds of council are built the same way.
 pub fn SmallCouncil.build(self) -> Council {
-  var branches = List<Branch>()
-  for at, small in [@first] + @others.filter_map(other => other) {
-    minimum = small.minimum else 0
-    cap = small.room.map(room => minimum + room)
-    branches.push(Branch {
-      name: name_for(at),
-      members: small.members,
-      minimum,
-      cap,
-      held: small.held,
-      max_loss: @max_loss,
-    })
-  }
+  drawn = ([@first] + @others.filter_map(other => other)).map(small => LargeBranch {
+    members: small.members,
+    minimum: small.minimum else 0,
+    room: small.room,
+    held: small.held,
+  })
 
-  fit(branches, @spare_places)
+  council_of(drawn, @spare_places, @max_loss)
 }
 
 // Any of these may be huge, as long as the totals fit.
@@ -45,25 +39,22 @@ type Huge = Int where 0 <= it <= Int.max_value() / 8
 pub data LargeBranch { members: Huge, minimum: Huge, room: Huge?, held: Huge }
 pub data LargeCouncil { branches: [LargeBranch; 4], spare_places: Count, max_loss: Huge? }
 
-pub fn LargeCouncil.build(self) -> Council {
+pub fn LargeCouncil.build(self) -> Council { council_of(@branches, @spare_places, @max_loss) }
+
+// A council with that many places beyond the floors, or as many as the branches can hold.
+fn council_of(drawn: [LargeBranch], spare_places: Count, max_loss: Count?) -> Council {
   var branches = List<Branch>()
-  for at, large in @branches {
-    cap = large.room.map(room => large.minimum + room)
+  for at, figures in drawn {
     branches.push(Branch {
       name: name_for(at),
-      members: large.members,
-      minimum: large.minimum,
-      cap,
-      held: large.held,
-      max_loss: @max_loss,
+      members: figures.members,
+      minimum: figures.minimum,
+      cap: figures.room.map(room => figures.minimum + room),
+      held: figures.held,
+      max_loss,
     })
   }
 
-  fit(branches, @spare_places)
-}
-
-// A council with that many places beyond the floors, or as many as the branches can hold.
-fn fit(branches: [Branch], spare_places: Count) -> Council {
   wanted = branches.sum(branch => i128(branch.floor())) + spare_places
   room = branches.sum(branch => i128(branch.ceiling()))
   Council(Int(min(min(wanted, room), Int.max_value())), branches)
