@@ -84,6 +84,10 @@ test "--keep-held needs --final and a held column, even if the council is refuse
       expect run_command("--size 1 --keep-held {other}", input: overprotected)
         == refusal(2, "--keep-held needs --final (see --help)")
     }
+
+    too_many = "branch,members,minimum,held\nA,50,2,3\nB,20,,2\n"
+    expect run_command("--size 1 --keep-held", input: too_many)
+      == refusal(2, "--keep-held needs --final (see --help)")
   })
 }
 
@@ -110,6 +114,13 @@ test "a wrong winner is a wrong option, even if the council is refused" with sce
 }
 
 // ## Repeated options
+
+test "a second --size is a wrong option, even with the same value" with scenarios {
+  with_tool(() => {
+    expect run_command("--size=1 --size 1", input: "branch,members,minimum\nA,50,2\nB,20,\n")
+      == refusal(2, "--size is given twice (see --help)")
+  })
+}
 
 test "a second --final or --max-loss is a wrong option" with scenarios {
   with_tool(() => {
@@ -213,6 +224,26 @@ test "stray spaces don't get a good file refused" with scenarios {
   })
 }
 
+test "a file with bars is read below blank rows that have other separators" with scenarios {
+  input = "\u{feff},,\r\n;\r\n Members |HELD|Branch\r\n"
+    + "300||Tyne, Wear\r\n|\r\n40||Isles\r\n\" 600\"||City\r\n"
+  with_tool(() => {
+    expect run_command("--size 5 --max-loss 0 --final huntington-hill", input: input)
+      == printed_list("""
+        City,600,0,3,3,
+        "Tyne, Wear",300,0,1,1,
+        Isles,40,0,1,1,
+        """)
+  })
+}
+
+test "a space outside a cell's quotes is broken CSV" with scenarios {
+  with_tool(() => {
+    expect run_command(four_by_dhondt, input: "branch,members\nA, \"5\"\nB,3\n")
+      == refusal(2, "line 2: an unquoted cell contains a quote")
+  })
+}
+
 test "a column with no heading is ignored if it's empty, and refused if not" with scenarios {
   with_tool(() => {
     without = run_command("--size 6", input: "branch,members\nA,103\nB,47\n")
@@ -244,6 +275,14 @@ test "a repeat in Turkish capitals is refused" with scenarios {
       == refusal(2, "line 4: İZMİR is listed twice")
     expect run_command(four_by_dhondt, input: "branch,members\nAydın,60\nAYDIN,60\n")
       == refusal(2, "line 3: AYDIN is listed twice")
+  })
+}
+
+test "a repeat is refused at its true line, counting the blank rows" with scenarios {
+  input = ",\n\nbranch,members\nİzmir,60\n \nAnkara,100\nI\u{307}ZMI\u{307}R,60\n"
+  with_tool(() => {
+    expect run_command(four_by_dhondt, input: input)
+      == refusal(2, "line 7: I\u{307}ZMI\u{307}R is listed twice")
   })
 }
 
@@ -297,6 +336,17 @@ test "a council that can't be filled is refused with the reason" with scenarios 
   })
 }
 
+test "a council is refused if only a branch with no members could fill it" with scenarios {
+  input = "branch,members,minimum,cap\nNorth,50,2,4\nSouth,10,1,2\nClosed,0,1,\n"
+  with_tool(() => {
+    expect run_command("--size 8", input: input) == refusal(
+      1,
+      "refused: the council's size is 8, but the branches can hold only 7"
+        + " (none goes above its cap, or above its minimum if it has no members)",
+    )
+  })
+}
+
 test "a council that's too small for the protected places is refused" with scenarios {
   with_tool(() => {
     expect run_command("--size 7 --max-loss 1", input: overprotected) == refusal(
@@ -330,6 +380,124 @@ test "the order of the file makes no difference" (small: SmallCouncil, seed: Int
     var rng = random.new(seed)
     rng.shuffle(edit rows)
     expect run_command(options, input: header + rows.join("")) == first
+  })
+}
+
+test "the whole report on README.md's first example" with scenarios {
+  input = "branch,members,minimum,cap\n"
+    + "Capital,9140,,8\nHarbour,3215,,\nUplands,1870,,\nRiverside,1105,,\nMoor,430,,\nIsles,95,1,\n"
+  with_tool(() => {
+    expect run_command("--size 18", input: input) == printed("""
+      Places in a council of 18
+      Branch     Members  Minimum  Cap  Largest remainder  D'Hondt  Sainte-Laguë  Huntington-Hill  Adams
+      Capital      9,140             8                  8        8             8                8      8
+      Harbour      3,215                                4        5             4                4      4
+      Uplands      1,870                                3        3             3                2      2
+      Riverside    1,105                                1        1             1                2      2
+      Moor           430                                1        0             1                1      1
+      Isles           95        1                       1        1             1                1      1
+      Total       15,855                               18       18            18               18     18
+
+      Exact ties, which the association has to settle
+        There are none.
+
+      Members from gaining / losing a place, if no other branch changes
+      Branch     Largest remainder          D'Hondt     Sainte-Laguë  Huntington-Hill            Adams
+      Capital       never / -3,818  never / -4,721*  never / -3,616*   never / -3,428  never / -2,596*
+      Harbour          +163 / -868     +526* / -453     +152* / -637      +280 / -571  +1,206* / -411*
+      Uplands        +1,151* / -34     +703* / -213    +1,141* / -29       +44 / -854    +274 / -1,067
+      Riverside        +27 / -676*      +142 / -570      +18* / -748     +1,169 / -26   +1,039 / -171*
+      Moor             +676* / -55     +194 / never      +693* / -62     +676* / -430      +642 / -430
+      Isles        +1,011* / never   +1,152 / never  +1,028* / never  +1,011* / never     +977 / never
+      (* a change of one member less makes an exact tie; never: no change would do it)
+
+      Closest contests
+        Largest remainder
+          If Riverside gains 27 members: Uplands 3 → 2, Riverside 1 → 2
+          If Uplands loses 34 members: Uplands 3 → 2, Riverside 1 → 2
+          If Moor loses 55 members: Riverside 1 → 2, Moor 1 → 0
+        D'Hondt
+          If Riverside gains 142 members: Uplands 3 → 2, Riverside 1 → 2
+          If Moor gains 194 members: Uplands 3 → 2, Moor 0 → 1
+          If Uplands loses 213 members: Uplands 3 → 2, Riverside 1 → 2
+        Sainte-Laguë
+          If Riverside gains 18 members: Uplands 3 → 2, Riverside 1 → 2
+          If Uplands loses 29 members: Uplands 3 → 2, Riverside 1 → 2
+          If Moor loses 62 members: Riverside 1 → 2, Moor 1 → 0
+        Huntington-Hill
+          If Riverside loses 26 members: Uplands 2 → 3, Riverside 2 → 1
+          If Uplands gains 44 members: Uplands 2 → 3, Riverside 2 → 1
+          If Harbour gains 280 members: Harbour 4 → 5, Riverside 2 → 1
+        Adams
+          If Riverside loses 171 members: Uplands 2 → 3, Riverside 2 → 1
+          If Uplands gains 274 members: Harbour 4 → 3, Uplands 2 → 3
+          If Harbour loses 411 members: Harbour 4 → 3, Uplands 2 → 3
+
+      Who would lose out in a council of 19
+        Largest remainder: Moor 1 → 0
+
+      """)
+  })
+}
+
+test "the whole report on branches that stay tied and lose out together" with scenarios {
+  input = "branch,members\nE,100\nA,300\nC,100\nB,300\nD,100\n"
+  with_tool(() => {
+    expect run_command("--size 4", input: input) == printed("""
+      Places in a council of 4
+      Branch  Members  Minimum  Cap  Largest remainder  D'Hondt  Sainte-Laguë  Huntington-Hill       Adams
+      A           300                                1        2        1 or 2                1           1
+      B           300                                1        2        1 or 2                1           1
+      C           100                           0 or 1        0        0 or 1           0 or 1      0 or 1
+      D           100                           0 or 1        0        0 or 1           0 or 1      0 or 1
+      E           100                           0 or 1        0        0 or 1           0 or 1      0 or 1
+      Total       900                       2 + 2 tied        4    2 + 2 tied       2 + 2 tied  2 + 2 tied
+
+      Exact ties, which the association has to settle
+        Largest remainder: C, D and E are tied for 2 places.
+        Sainte-Laguë: A, B, C, D and E are tied for 2 places.
+        Huntington-Hill: C, D and E are tied for 2 places.
+        Adams: C, D and E are tied for 2 places.
+
+      Members from gaining / losing a place, if no other branch changes
+      Branch  Largest remainder        D'Hondt  Sainte-Laguë  Huntington-Hill          Adams
+      A             +34 / -201*  +151* / -101*       +1 / -1    never / -201*  never / -201*
+      B             +34 / -201*  +151* / -101*       +1 / -1    never / -201*  never / -201*
+      C                 +1 / -1   +51* / never       +1 / -1          +1 / -1        +1 / -1
+      D                 +1 / -1   +51* / never       +1 / -1          +1 / -1        +1 / -1
+      E                 +1 / -1   +51* / never       +1 / -1          +1 / -1        +1 / -1
+      (* a change of one member less makes an exact tie; never: no change would do it)
+
+      Closest contests
+        Largest remainder
+          If C gains 1 member: C 0 or 1 → 1, D and E together 1 or 2 → 1
+          If C loses 1 member: C 0 or 1 → 0, D 0 or 1 → 1, E 0 or 1 → 1
+          If D gains 1 member: D 0 or 1 → 1, C and E together 1 or 2 → 1
+          (3 more as close as that)
+        D'Hondt
+          If C gains 51 members: A 2 → 1 or 2, B 2 → 1 or 2, C 0 → 1
+          If D gains 51 members: A 2 → 1 or 2, B 2 → 1 or 2, D 0 → 1
+          If E gains 51 members: A 2 → 1 or 2, B 2 → 1 or 2, E 0 → 1
+        Sainte-Laguë
+          If A gains 1 member: A 1 or 2 → 2, B, C, D and E together 2 or 3 → 2
+          If A loses 1 member: A 1 or 2 → 1, B, C, D and E together 2 or 3 → 3
+          If B gains 1 member: B 1 or 2 → 2, A, C, D and E together 2 or 3 → 2
+          (7 more as close as that)
+        Huntington-Hill
+          If C gains 1 member: C 0 or 1 → 1, D and E together 1 or 2 → 1
+          If C loses 1 member: C 0 or 1 → 0, D 0 or 1 → 1, E 0 or 1 → 1
+          If D gains 1 member: D 0 or 1 → 1, C and E together 1 or 2 → 1
+          (3 more as close as that)
+        Adams
+          If C gains 1 member: C 0 or 1 → 1, D and E together 1 or 2 → 1
+          If C loses 1 member: C 0 or 1 → 0, D 0 or 1 → 1, E 0 or 1 → 1
+          If D gains 1 member: D 0 or 1 → 1, C and E together 1 or 2 → 1
+          (3 more as close as that)
+
+      Who would lose out in a council of 5
+        Largest remainder: C, D and E together 2 → 1
+
+      """)
   })
 }
 
